@@ -6,3 +6,14 @@ pub data Link { from: Text, relation: Text, to: Text }
 pub fn Link.new(take from: Text, take relation: Text, take to: Text) -> Link {
   Link { from, relation, to }
 }
+
+// Says that "a `relation` b" and "b `inverse` a" are the same fact, as with "parent of" and "child
+// of". It works both ways, so declare it once.
+pub data Mirror { relation: Text, inverse: Text }
+
+pub fn Mirror.new(take relation: Text, take inverse: Text) -> Mirror {
+  Mirror { relation, inverse }
+}
+
+// Declares a relation that's its own mirror, such as "friend of".
+pub fn Mirror.symmetric(relation: Str) -> Mirror { Mirror { relation, inverse: relation } }

@@ -1,5 +1,7 @@
-// Turns a caller's links into numbers, and finds the links that are copies of each other.
-import ./link { Link }
+// Turns a caller's links into numbers, and finds the links that are copies of each other. A copy is
+// a duplicate or a mirror.
+import ./link { Link, Mirror }
+import ./meanings { Meaning, meanings_of }
 
 // A link whose ends are positions in `Network.members`. `original` is the position of the first
 // link that it's a copy of, or its own position. Splits decide about originals, and copies follow.
@@ -8,17 +10,29 @@ pub data Edge { from: Size, to: Size, original: Size }
 // Members are in the order that they first appear in, and there's an edge for each link.
 pub data Network { members: List<Text>, edges: List<Edge> }
 
-// Two links are copies exactly when they have the same Fact.
-type Fact { from: Size, relation: Size, to: Size }
+// What a link says, read from its lower-numbered end. Copies have the same Fact.
+type Fact { low: Size, high: Size, reading: Size }
 
-pub fn Network.new(links: [Link]) -> Network {
-  var members = Map<Text, ()>(), relations = Map<Text, ()>()
-  var originals = Map<Fact, Size>(), edges = List<Edge>()
+fn fact_of(from: Size, to: Size, meaning: Meaning) -> Fact {
+  if from < to {
+    return Fact { low: from, high: to, reading: meaning.forward }
+  }
+
+  if to < from {
+    return Fact { low: to, high: from, reading: meaning.backward }
+  }
+
+  // A link from a member to themselves can be read from either end.
+  Fact { low: from, high: to, reading: min(meaning.forward, meaning.backward) }
+}
+
+pub fn Network.new(links: [Link], mirrors: [Mirror]) -> Network {
+  meanings = meanings_of(links, mirrors)
+  var members = Map<Text, ()>(), originals = Map<Fact, Size>(), edges = List<Edge>()
   for at, link in links {
     from = members.position_or_insert(link.from, ())
     to = members.position_or_insert(link.to, ())
-    relation = relations.position_or_insert(link.relation, ())
-    original = originals.get_or_insert(Fact { from, relation, to }, at)
+    original = originals.get_or_insert(fact_of(from, to, meanings[at]), at)
     edges.push(Edge { from, to, original })
   }
 

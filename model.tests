@@ -1,0 +1,36 @@
+// Small generated networks, and slow, plain versions of the spec's words to check splits against.
+// Nothing here calls the package's logic.
+import ./link { Link, Mirror }
+
+// With so few names, generated links often share ends, repeat and mirror each other.
+pub type Person = ann | bo | cy | di | ed | flo
+pub type Verb = likes | knows | helps
+pub type DrawnLink = (Person, Verb, Person)
+pub type DrawnMirror = (Verb, Verb)
+
+pub fn links_from(drawn: [DrawnLink]) -> List<Link> {
+  drawn.map(((from, verb, to)) => Link { from: from.name, relation: verb.name, to: to.name })
+}
+
+pub fn mirrors_from(drawn: [DrawnMirror]) -> List<Mirror> {
+  drawn.map(((relation, inverse)) => Mirror { relation: relation.name, inverse: inverse.name })
+}
+
+// Every way to write what a link says: the link, its mirrors, their mirrors and so on.
+pub fn spellings(link: Link, mirrors: [Mirror]) -> List<Link> {
+  var found: List<Link> = [link], next = 0
+  while next < found.size {
+    known = found[next]
+    for mirror in mirrors {
+      for (one, other) in [(mirror.relation, mirror.inverse), (mirror.inverse, mirror.relation)] {
+        if known.relation == one {
+          _ = found.push_unique(Link { from: known.to, relation: other, to: known.from })
+        }
+      }
+    }
+
+    next += 1
+  }
+
+  found
+}
