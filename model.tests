@@ -34,3 +34,36 @@ pub fn spellings(link: Link, mirrors: [Mirror]) -> List<Link> {
 
   found
 }
+
+pub fn members_of(links: [Link]) -> Set<Text> {
+  Set.of(links.map(link => link.from) + links.map(link => link.to))
+}
+
+// Everyone whom a path of links joins to `start`, in either direction.
+pub fn reached(start: Str, links: [Link]) -> Set<Text> {
+  var found = Set<Text>()
+  found.add(start)
+  loop {
+    size_before = found.size
+    for link in links {
+      if found.has(link.from) or found.has(link.to) {
+        found.add(link.from)
+        found.add(link.to)
+      }
+    }
+
+    if found.size == size_before { return found }
+  }
+}
+
+// A link between each two of `size` members.
+pub fn clique(size: Size) -> List<Link> {
+  var links = List<Link>()
+  for a in 0..size {
+    for b in 0..a {
+      links.push(Link { from: "m{a}", relation: "knows", to: "m{b}" })
+    }
+  }
+
+  links
+}

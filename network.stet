@@ -1,5 +1,6 @@
 // Turns a caller's links into numbers, and finds the links that are copies of each other. A copy is
 // a duplicate or a mirror.
+import random
 import ./link { Link, Mirror }
 import ./meanings { Meaning, meanings_of }
 
@@ -37,4 +38,16 @@ pub fn Network.new(links: [Link], mirrors: [Mirror]) -> Network {
   }
 
   Network { members: members.keys(), edges }
+}
+
+// Returns the positions of the originals in a random order. Copies are left out, so that a link's
+// chances don't depend on how often it was written down.
+pub fn Network.shuffled_originals(self, edit rng: random.Rng) -> List<Size> {
+  var positions = List<Size>()
+  for at, edge in @edges {
+    if edge.original == at { positions.push(at) }
+  }
+
+  rng.shuffle(edit positions)
+  positions
 }

@@ -1,0 +1,33 @@
+import ./link { Link, Mirror }
+import ./model
+
+fn forest_of(links: [Link], mirrors: [Mirror], seed: Int) -> List<Link> {
+  var rng = random.new(seed), forest = List<Link>()
+  for at, is_in_forest in random_forest(Network(links, mirrors), edit rng) {
+    if is_in_forest { forest.push(links[at]) }
+  }
+
+  forest
+}
+
+test "a forest joins all that the links do, and needs each of its links for that" (
+  drawn: List<model.DrawnLink>,
+  declared: List<model.DrawnMirror>,
+  seed: Int,
+) {
+  links = model.links_from(drawn)
+  forest = forest_of(links, model.mirrors_from(declared), seed)
+  for member in model.members_of(links) {
+    expect model.reached(member, forest) == model.reached(member, links)
+  }
+
+  for at, link in forest {
+    expect not model.reached(link.from, forest[..at] + forest[at + 1..]).has(link.to)
+  }
+}
+
+test "any spanning tree can be picked" {
+  // Four members who all know each other have 16 spanning trees.
+  trees = Set.of(List.filled_by(300, seed => forest_of(model.clique(4), [], seed)))
+  expect trees.size == 16
+}
