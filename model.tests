@@ -67,3 +67,23 @@ pub fn clique(size: Size) -> List<Link> {
 
   links
 }
+
+// One link for each thing that the links say, without its duplicates and mirrors.
+pub fn distinct(links: [Link], mirrors: [Mirror]) -> List<Link> {
+  var firsts = List<Link>()
+  for link in links {
+    if not spellings(link, mirrors).any(other => firsts.has(other)) { firsts.push(link) }
+  }
+
+  firsts
+}
+
+// Expects the parts to share out the links, in order, with each link's copies in the same part.
+pub fn expect_shared_out(links: [Link], mirrors: [Mirror], parts: [List<Link>]) {
+  for part in parts { expect part == links.filter(link => part.has(link)) }
+  for link in links {
+    copies = spellings(link, mirrors)
+    expect parts.count(part => part.has(link)) == 1
+    expect parts.count(part => copies.any(other => part.has(other))) == 1
+  }
+}

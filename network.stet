@@ -51,3 +51,10 @@ pub fn Network.shuffled_originals(self, edit rng: random.Rng) -> List<Size> {
   rng.shuffle(edit positions)
   positions
 }
+
+// Returns, at each original's position, how many links it stands for, counting itself.
+pub fn Network.group_sizes(self) -> List<Int> {
+  var sizes = List.filled(@edges.size, 0)
+  for edge in @edges { sizes[edge.original] += 1 }
+  sizes
+}

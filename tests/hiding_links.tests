@@ -1,0 +1,105 @@
+import holdout { Link, Mirror }
+import random
+import ../model
+
+fn split_of(links: [Link], mirrors: [Mirror], target: Size, seed: Int) -> holdout.LinkSplit {
+  var rng = random.new(seed)
+  holdout.hide_links(links, mirrors, target, edit rng)
+}
+
+// A triangle of friends, with each friendship written both ways.
+fn friends() -> List<Link> {
+  [("ann", "bo"), ("bo", "cy"), ("cy", "ann")].flat_map(((a, b)) => [
+    Link(a, "friend of", b),
+    Link(b, "friend of", a),
+  ])
+}
+
+test "an empty network falls short by the whole target" {
+  expect split_of([], [], 3, 1) == holdout.LinkSplit { train: [], test: [], shortfall: 3 }
+}
+
+test "nothing can be hidden from a chain" {
+  links = [Link("ann", "knows", "bo"), Link("cy", "knows", "bo"), Link("cy", "knows", "di")]
+  expect split_of(links, [], 2, each(0..10)).shortfall == 2
+}
+
+test "a hidden link takes its mirror along" {
+  split = split_of(friends(), [Mirror.symmetric("friend of")], 6, each(0..10))
+  [one, other] = split.test else panic("one friendship can be spared")
+  expect one.from == other.to and one.to == other.from and split.shortfall == 4
+}
+
+test "a link isn't hidden if its mirror would pass the target" {
+  split = split_of(friends(), [Mirror.symmetric("friend of")], 1, each(0..10))
+  expect split.train == friends() and split.shortfall == 1
+}
+
+test "the largest target hides all but a spanning forest" {
+  split = split_of(model.clique(6), [], 1 << 56, each(0..10))
+  expect split.train.size == 5 and split.shortfall == (1 << 56) - 10
+}
+
+test "a seed repeats its split, and the next draw gives another" {
+  var rng = random.new(7)
+  first = holdout.hide_links(model.clique(8), [], 9, edit rng)
+  expect first == split_of(model.clique(8), [], 9, 7) and first.shortfall == 0
+  expect first != holdout.hide_links(model.clique(8), [], 9, edit rng)
+}
+
+test "links that are placed alike are hidden equally often, even one with many duplicates" {
+  clique = model.clique(5)
+  links = clique + List.filled(20, clique[3])
+  var times_hidden = Map<Link, Int>()
+  for seed in 0..2_000 {
+    for link in Set.of(split_of(links, [], links.size, seed).test) { times_hidden.increment(link) }
+  }
+
+  // Six of the ten are hidden each time, which is 1,200 times each, give or take 22.
+  for link in clique { expect 1_110 <= times_hidden[link] <= 1_290 }
+}
+
+test "a small target doesn't favor links on short cycles" {
+  // A triangle and a ring of twelve can each spare one link.
+  var links = model.clique(3)
+  for n in 0..12 { links.push(Link("r{n}", "rings", "r{(n + 1) % 12}")) }
+  picks = List.filled_by(1_000, seed => split_of(links, [], 1, seed).test[0].relation)
+  expect 435 <= picks.count(relation => relation == "rings") <= 565
+}
+
+test "a split of any network keeps the rules" (
+  drawn: List<model.DrawnLink>,
+  declared: List<model.DrawnMirror>,
+  target: u8,
+  seed: Int,
+) {
+  links = model.links_from(drawn)
+  mirrors = model.mirrors_from(declared.first_items(3))
+  split = split_of(links, mirrors, target, seed)
+  model.expect_shared_out(links, mirrors, [split.train, split.test])
+  expect split.test.size + split.shortfall == target
+  for member in model.members_of(links) {
+    expect model.reached(member, split.train) == model.reached(member, links)
+  }
+}
+
+test "it only falls short when each link that's left is needed or too big" (
+  drawn: List<model.DrawnLink>,
+  declared: List<model.DrawnMirror>,
+  target: u8,
+  seed: Int,
+) {
+  links = model.links_from(drawn)
+  mirrors = model.mirrors_from(declared.first_items(3))
+  split = split_of(links, mirrors, target, seed)
+
+  // The links that would have fitted must all be in the forest, so there's no cycle among them.
+  fitting = model.distinct(split.train, mirrors).filter(link => {
+    copies = model.spellings(link, mirrors)
+    links.count(other => copies.has(other)) <= split.shortfall
+  })
+
+  for at, link in fitting {
+    expect not model.reached(link.from, fitting[..at]).has(link.to)
+  }
+}
