@@ -87,3 +87,7 @@ pub fn expect_shared_out(links: [Link], mirrors: [Mirror], parts: [List<Link>]) 
     expect parts.count(part => copies.any(other => part.has(other))) == 1
   }
 }
+
+pub fn degree(member: Str, links: [Link], mirrors: [Mirror]) -> Int {
+  distinct(links.filter(link => link.from == member or link.to == member), mirrors).size
+}

@@ -58,3 +58,15 @@ pub fn Network.group_sizes(self) -> List<Int> {
   for edge in @edges { sizes[edge.original] += 1 }
   sizes
 }
+
+// Returns how many originals each member is an end of.
+pub fn Network.degrees(self) -> List<Int> {
+  var degrees = List.filled(@members.size, 0)
+  for at, edge in @edges {
+    if edge.original != at { continue }
+    degrees[edge.from] += 1
+    if edge.to != edge.from { degrees[edge.to] += 1 }
+  }
+
+  degrees
+}

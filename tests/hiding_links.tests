@@ -1,10 +1,16 @@
-import holdout { Link, Mirror }
+import holdout { Link, Minimum, Mirror }
 import random
 import ../model
 
-fn split_of(links: [Link], mirrors: [Mirror], target: Size, seed: Int) -> holdout.LinkSplit {
+fn split_of(
+  links: [Link],
+  mirrors: [Mirror],
+  target: Size,
+  seed: Int,
+  minimum: Minimum = Minimum {},
+) -> holdout.LinkSplit {
   var rng = random.new(seed)
-  holdout.hide_links(links, mirrors, target, edit rng)
+  holdout.hide_links(links, mirrors, target, edit rng, minimum)
 }
 
 // A triangle of friends, with each friendship written both ways.
@@ -67,19 +73,49 @@ test "a small target doesn't favor links on short cycles" {
   expect 435 <= picks.count(relation => relation == "rings") <= 565
 }
 
+test "duplicates and mirrors don't count toward a minimum" {
+  links = friends() + friends()
+  split = split_of(links, [Mirror.symmetric("friend of")], 12, each(0..10), Minimum { links: 2 })
+  expect split.train == links and split.shortfall == 12
+}
+
+test "a member's own minimum takes the place of the usual one" {
+  stricter = Minimum { by_member: Map.of_pairs([("m0", 9), ("nobody", 9)]) }
+  split = split_of(model.clique(6), [], 15, each(0..10), stricter)
+  expect split.test.size > 0 and not model.members_of(split.test).has("m0")
+}
+
+test "a member who only links to themselves stays in training, unless the minimum is 0" {
+  links = [Link("ann", "likes", "ann"), Link("ann", "helps", "ann")]
+  expect split_of(links, [], 2, 1).train.size == 1
+  expect split_of(links, [], 2, 1, Minimum { links: 2 }).train.size == 2
+  expect split_of(links, [], 2, 1, Minimum { links: 0 }).train.size == 0
+}
+
+type Few = Int where 0 <= it <= 4
+
+fn minimum_from(usual: Few, for_ann: Few) -> Minimum {
+  Minimum { links: usual, by_member: Map.of_pairs([("ann", for_ann)]) }
+}
+
 test "a split of any network keeps the rules" (
   drawn: List<model.DrawnLink>,
   declared: List<model.DrawnMirror>,
   target: u8,
+  usual: Few,
+  for_ann: Few,
   seed: Int,
 ) {
   links = model.links_from(drawn)
   mirrors = model.mirrors_from(declared.first_items(3))
-  split = split_of(links, mirrors, target, seed)
+  split = split_of(links, mirrors, target, seed, minimum_from(usual, for_ann))
   model.expect_shared_out(links, mirrors, [split.train, split.test])
   expect split.test.size + split.shortfall == target
   for member in model.members_of(links) {
     expect model.reached(member, split.train) == model.reached(member, links)
+    required =
+      min(if member == "ann" { for_ann } else { usual }, model.degree(member, links, mirrors))
+    expect model.degree(member, split.train, mirrors) >= required
   }
 }
 
@@ -87,19 +123,24 @@ test "it only falls short when each link that's left is needed or too big" (
   drawn: List<model.DrawnLink>,
   declared: List<model.DrawnMirror>,
   target: u8,
+  usual: Few,
+  for_ann: Few,
   seed: Int,
 ) {
   links = model.links_from(drawn)
   mirrors = model.mirrors_from(declared.first_items(3))
-  split = split_of(links, mirrors, target, seed)
+  split = split_of(links, mirrors, target, seed, minimum_from(usual, for_ann))
 
-  // The links that would have fitted must all be in the forest, so there's no cycle among them.
-  fitting = model.distinct(split.train, mirrors).filter(link => {
-    copies = model.spellings(link, mirrors)
-    links.count(other => copies.has(other)) <= split.shortfall
+  can_spare = model.members_of(links).filter(member => {
+    model.degree(member, split.train, mirrors) > if member == "ann" { for_ann } else { usual }
   })
 
-  for at, link in fitting {
-    expect not model.reached(link.from, fitting[..at]).has(link.to)
-  }
+  // Links that fit, and that both ends can spare, must be in the forest, so they form no cycle.
+  left = model.distinct(split.train, mirrors).filter(link => {
+    copies = model.spellings(link, mirrors)
+    fits = links.count(other => copies.has(other)) <= split.shortfall
+    fits and can_spare.has(link.from) and can_spare.has(link.to)
+  })
+
+  for at, link in left { expect not model.reached(link.from, left[..at]).has(link.to) }
 }
