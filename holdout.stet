@@ -7,7 +7,7 @@
 
 pub module
 
-part hiding_links
+part hiding_links, hiding_members
 
 import random
 import ./forest { random_forest }
