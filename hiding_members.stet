@@ -20,6 +20,13 @@ pub fn hide_members(links: [Link], target: Size, edit rng: random.Rng) -> Member
   split_around(links, members, newcomers, target)
 }
 
+// Hides the members that you name, such as those who joined after some date. A name that's in no
+// link can't be hidden, and counts toward the shortfall.
+pub fn hide_named_members(links: [Link], names: Set<Text>) -> MemberSplit {
+  members = members_of(links)
+  split_around(links, members, names.intersection(members), names.size)
+}
+
 fn split_around(
   links: [Link],
   members: Set<Text>,

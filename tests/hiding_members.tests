@@ -55,3 +55,32 @@ test "a split of any network keeps the rules" (
 
   expect split == split_of(links, target, seed)
 }
+
+test "named members' links are sorted, and whoever only knew them is stranded" {
+  links = [
+    Link("ann", "knows", "bo"),
+    Link("bo", "knows", "cy"),
+    Link("cy", "knows", "di"),
+    Link("di", "knows", "di"),
+    Link("di", "knows", "ed"),
+  ]
+
+  expect holdout.hide_named_members(links, Set.of(["cy", "di", "nobody"])) == MemberSplit {
+    train: [links[0]],
+    one_new: [links[1], links[4]],
+    both_new: [links[2], links[3]],
+    newcomers: Set.of(["cy", "di"]),
+    stranded: Set.of(["ed"]),
+    shortfall: 1,
+  }
+}
+
+test "naming a random split's newcomers gives the same split" (
+  drawn: List<model.DrawnLink>,
+  target: u8,
+  seed: Int,
+) {
+  links = model.links_from(drawn)
+  split = split_of(links, target, seed)
+  expect holdout.hide_named_members(links, split.newcomers) == MemberSplit { ..split, shortfall: 0 }
+}
