@@ -1,0 +1,38 @@
+// Splits a large network, and checks the counts. An argument sets how many links it has.
+import holdout { Link, Minimum, Mirror }
+import random
+
+// A ring, so that everyone is connected, and then random links that favor a few hubs. Each link is
+// followed by its mirror.
+fn network(size: Size, members: Size, edit rng: random.Rng) -> List<Link> {
+  var links = List<Link>()
+  for n in 0..size / 2 {
+    from = n % members
+    to = if n < members { (n + 1) % members } else { rng.below(1 + rng.below(members)) }
+    links.push(Link("member {from}", "follows", "member {to}"))
+    links.push(Link("member {to}", "followed by", "member {from}"))
+  }
+
+  links
+}
+
+fn main() {
+  size = (Env.args().first()?.to_int() else 1_000_000)
+  members = size / 10
+  var rng = random.new(1)
+  links = network(size, members, edit rng)
+  mirrors = [Mirror("follows", "followed by")]
+
+  var start = Clock.monotonic()
+  split = holdout.hide_links(links, mirrors, size, edit rng, Minimum { links: 0 })
+  Console.print("hid {split.test.size} of {size} links in {Clock.monotonic() - start}")
+  if Set.of(split.train).size != 2 * (members - 1) { panic("training isn't a spanning tree") }
+  if split.shortfall != split.train.size { panic("the shortfall is wrong") }
+
+  start = Clock.monotonic()
+  cold = holdout.hide_members(links, members / 10, edit rng)
+  Console.print("hid {cold.newcomers.size} of {members} members in {Clock.monotonic() - start}")
+  if cold.train.size + cold.one_new.size + cold.both_new.size != links.size {
+    panic("links were lost")
+  }
+}
