@@ -13,6 +13,7 @@ import random
 import ./forest { random_forest }
 import ./link as declared
 import ./network { Network }
+import ./terms { appears_in, new_ends }
 
 pub type Link = declared.Link
 pub type Mirror = declared.Mirror
