@@ -27,6 +27,12 @@ pub fn hide_links(
   edit rng: random.Rng,
   minimum: Minimum = Minimum {},
 ) -> LinkSplit {
+  claim is_permutation(result.train + result.test, links)
+  claim result.test.size + result.shortfall == target
+  claim every hidden in result.test {
+    every seen in result.train { not are_copies(hidden, seen, mirrors) }
+  }
+
   network = Network(links, mirrors)
   is_protected = random_forest(network, edit rng)
 
@@ -36,13 +42,30 @@ pub fn hide_links(
   minimums = network.members.map(member => minimum.for_member(member))
   is_hidden = choose_hidden(network, order, is_protected, minimums, target)
 
+  (train, test) = share_out(links, network, is_hidden)
+  shortfall = target - test.size
+  prove shortfall >= 0  // So the claim about the shortfall doesn't rest on a guard.
+  LinkSplit { train, test, shortfall }
+}
+
+// Returns the links whose originals aren't hidden, and those whose originals are.
+fn share_out(links: [Link], network: Network, is_hidden: [Bool]) -> (List<Link>, List<Link>) {
+  proved require network.edges.size == links.size and is_hidden.size == links.size
+  claim is_permutation(result.0 + result.1, links)
+  claim comes_from(result.0, links, network, is_hidden, false)
+  claim comes_from(result.1, links, network, is_hidden, true)
+  claim result.1.size == hidden_count(network.edges, is_hidden)
+
   var train = List<Link>(), test = List<Link>()
   for at, link in links {
+    invariant comes_from(train, links, network, is_hidden, false)
+    invariant comes_from(test, links, network, is_hidden, true)
+    invariant test.size == hidden_count(network.edges[..at], is_hidden)
+
     if is_hidden[network.edges[at].original] { test.push(link) } else { train.push(link) }
   }
 
-  shortfall = target - test.size
-  LinkSplit { train, test, shortfall }
+  (train, test)
 }
 
 // Goes through the originals in `order`, and hides each one that's eligible and fits in the target
@@ -54,16 +77,23 @@ fn choose_hidden(
   minimums: [Size],
   target: Size,
 ) -> List<Bool> {
+  claim result.size == network.edges.size
+  claim hidden_count(network.edges, result) <= target
+
   sizes = network.group_sizes()
   var is_hidden = List.filled(network.edges.size, false), room = target
   var degrees = network.degrees()
   for at in order {
+    invariant is_hidden.size == network.edges.size
+    invariant room >= 0 and hidden_count(network.edges, is_hidden) + room <= target
+
     edge = network.edges[at]
     if is_protected[at] or sizes[at] > room { continue }
     if degrees[edge.from] <= minimums[edge.from] or degrees[edge.to] <= minimums[edge.to] {
       continue
     }
 
+    proof hiding_adds_its_group(network.edges, is_hidden, at)
     is_hidden[at] = true
     room -= sizes[at]
     degrees[edge.from] -= 1
@@ -71,4 +101,31 @@ fn choose_hidden(
   }
 
   is_hidden
+}
+
+// The rest is only for proofs.
+
+spec fn is_gone(edge: Edge, is_hidden: [Bool]) -> Bool { is_hidden.get(edge.original) == true }
+
+spec fn hidden_count(edges: [Edge], is_hidden: [Bool]) -> Int {
+  edges.count(edge => is_gone(edge, is_hidden))
+}
+
+spec fn comes_from(
+  part: [Link],
+  links: [Link],
+  network: Network,
+  is_hidden: [Bool],
+  flag: Bool,
+) -> Bool {
+  every link in part {
+    any at, edge in network.edges { links.get(at) == link and is_gone(edge, is_hidden) == flag }
+  }
+}
+
+proof fn hiding_adds_its_group(edges: [Edge], is_hidden: [Bool], at: Int) {
+  require 0 <= at < is_hidden.size
+  claim hidden_count(edges, is_hidden.with_item_at(at, true))
+    == hidden_count(edges, is_hidden)
+      + if is_hidden[at] { 0 } else { edges.count(edge => edge.original == at) }
 }

@@ -12,8 +12,8 @@ part hiding_links, hiding_members
 import random
 import ./forest { random_forest }
 import ./link as declared
-import ./network { Network }
-import ./terms { appears_in, new_ends }
+import ./network { Edge, Network }
+import ./terms { appears_in, are_copies, new_ends }
 
 pub type Link = declared.Link
 pub type Mirror = declared.Mirror

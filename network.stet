@@ -3,13 +3,33 @@
 import random
 import ./link { Link, Mirror }
 import ./meanings { Meaning, meanings_of }
+import ./terms { are_copies }
 
 // A link whose ends are positions in `Network.members`. `original` is the position of the first
 // link that it's a copy of, or its own position. Splits decide about originals, and copies follow.
 pub data Edge { from: Size, to: Size, original: Size }
 
 // Members are in the order that they first appear in, and there's an edge for each link.
-pub data Network { members: List<Text>, edges: List<Edge> }
+pub type Network { pub readonly members: List<Text>, pub readonly edges: List<Edge> }
+  claim every edge in @edges { edge.from < @members.size and edge.to < @members.size }
+  claim every edge in @edges { has_original(edge, @edges) }
+
+// Whether an edge's original is its own original, and joins the same two members.
+pub spec fn has_original(edge: Edge, edges: [Edge]) -> Bool {
+  edges.get(edge.original) is some(first)
+    and first.original == edge.original
+    and ((first.from == edge.from and first.to == edge.to)
+      or (first.from == edge.to and first.to == edge.from))
+}
+
+// Whether the edges are these links, with one number for each name.
+pub spec fn Network.is_numbering_of(self, links: [Link]) -> Bool {
+  @edges.size == links.size
+    and @members.all_distinct(member => member)
+    and every at, edge in @edges {
+      @members.get(edge.from) == links[at].from and @members.get(edge.to) == links[at].to
+    }
+}
 
 // What a link says, read from its lower-numbered end. Copies have the same Fact.
 type Fact { low: Size, high: Size, reading: Size }
@@ -28,9 +48,29 @@ fn fact_of(from: Size, to: Size, meaning: Meaning) -> Fact {
 }
 
 pub fn Network.new(links: [Link], mirrors: [Mirror]) -> Network {
+  claim result.is_numbering_of(links)
+  claim every i, a in links {
+    every j, b in links {
+      if are_copies(a, b, mirrors) { result.edges[i].original == result.edges[j].original }
+    }
+  }
+
   meanings = meanings_of(links, mirrors)
   var members = Map<Text, ()>(), originals = Map<Fact, Size>(), edges = List<Edge>()
   for at, link in links {
+    invariant edges.size == at
+    invariant every i, edge in edges {
+      members.position(links[i].from) == edge.from and members.position(links[i].to) == edge.to
+    }
+
+    invariant every i, edge in edges {
+      originals.get(fact_of(edge.from, edge.to, meanings[i])) == edge.original
+    }
+
+    invariant every fact, i in originals {
+      i < at and fact == fact_of(edges[i].from, edges[i].to, meanings[i])
+    }
+
     from = members.position_or_insert(link.from, ())
     to = members.position_or_insert(link.to, ())
     original = originals.get_or_insert(fact_of(from, to, meanings[at]), at)
@@ -43,6 +83,13 @@ pub fn Network.new(links: [Link], mirrors: [Mirror]) -> Network {
 // Returns the positions of the originals in a random order. Copies are left out, so that a link's
 // chances don't depend on how often it was written down.
 pub fn Network.shuffled_originals(self, edit rng: random.Rng) -> List<Size> {
+  claim every at in result { at < @edges.size and @edges[at].original == at }
+  claim every at, edge in @edges {
+    if edge.original == at { result.has(at) }
+  }
+
+  claim result.all_distinct(at => at)
+
   var positions = List<Size>()
   for at, edge in @edges {
     if edge.original == at { positions.push(at) }
@@ -54,6 +101,9 @@ pub fn Network.shuffled_originals(self, edit rng: random.Rng) -> List<Size> {
 
 // Returns, at each original's position, how many links it stands for, counting itself.
 pub fn Network.group_sizes(self) -> List<Int> {
+  claim result.size == @edges.size
+  claim every at, size in result { size == @edges.count(edge => edge.original == at) }
+
   var sizes = List.filled(@edges.size, 0)
   for edge in @edges { sizes[edge.original] += 1 }
   sizes
