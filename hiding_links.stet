@@ -33,6 +33,8 @@ pub fn hide_links(
     every seen in result.train { not are_copies(hidden, seen, mirrors) }
   }
 
+  claim every group: Set<Text> { is_cut_off(group, result.train) == is_cut_off(group, links) }
+
   network = Network(links, mirrors)
   is_protected = random_forest(network, edit rng)
 
@@ -43,6 +45,16 @@ pub fn hide_links(
   is_hidden = choose_hidden(network, order, is_protected, minimums, target)
 
   (train, test) = share_out(links, network, is_hidden)
+  prove every at, link in links {
+    if is_protected[at] { train.has(link) }
+  }
+
+  prove every group: Set<Text> {
+    if is_cut_off(group, train) { is_cut_off(group, links) }
+  } by {
+    prove spans(is_protected, network, group)
+  }
+
   shortfall = target - test.size
   prove shortfall >= 0  // So the claim about the shortfall doesn't rest on a guard.
   LinkSplit { train, test, shortfall }
@@ -54,12 +66,14 @@ fn share_out(links: [Link], network: Network, is_hidden: [Bool]) -> (List<Link>,
   claim is_permutation(result.0 + result.1, links)
   claim comes_from(result.0, links, network, is_hidden, false)
   claim comes_from(result.1, links, network, is_hidden, true)
+  claim every at, edge in network.edges { is_gone(edge, is_hidden) or result.0.has(links[at]) }
   claim result.1.size == hidden_count(network.edges, is_hidden)
 
   var train = List<Link>(), test = List<Link>()
   for at, link in links {
     invariant comes_from(train, links, network, is_hidden, false)
     invariant comes_from(test, links, network, is_hidden, true)
+    invariant every i in 0..at { is_gone(network.edges[i], is_hidden) or train.has(links[i]) }
     invariant test.size == hidden_count(network.edges[..at], is_hidden)
 
     if is_hidden[network.edges[at].original] { test.push(link) } else { train.push(link) }
@@ -77,14 +91,22 @@ fn choose_hidden(
   minimums: [Size],
   target: Size,
 ) -> List<Bool> {
+  proved require is_protected.size == network.edges.size
   claim result.size == network.edges.size
   claim hidden_count(network.edges, result) <= target
+  claim every at, flag in result {
+    if flag { not is_protected[at] }
+  }
 
   sizes = network.group_sizes()
   var is_hidden = List.filled(network.edges.size, false), room = target
   var degrees = network.degrees()
   for at in order {
     invariant is_hidden.size == network.edges.size
+    invariant every i, flag in is_hidden {
+      if flag { not is_protected[i] }
+    }
+
     invariant room >= 0 and hidden_count(network.edges, is_hidden) + room <= target
 
     edge = network.edges[at]

@@ -10,10 +10,10 @@ pub module
 part hiding_links, hiding_members
 
 import random
-import ./forest { random_forest }
+import ./forest { random_forest, spans }
 import ./link as declared
 import ./network { Edge, Network }
-import ./terms { appears_in, are_copies, new_ends }
+import ./terms { appears_in, are_copies, is_cut_off, new_ends }
 
 pub type Link = declared.Link
 pub type Mirror = declared.Mirror

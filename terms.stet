@@ -22,3 +22,9 @@ pub spec fn are_mirrored(a: Str, b: Str, mirrors: [Mirror]) -> Bool {
     (mirror.relation == a and mirror.inverse == b) or (mirror.relation == b and mirror.inverse == a)
   }
 }
+
+// Whether no link leads from a member of `group` to anyone outside it. Two members are connected
+// exactly when no such group has one of them without the other.
+pub spec fn is_cut_off(group: Set<Text>, links: [Link]) -> Bool {
+  every link in links { group.has(link.from) == group.has(link.to) }
+}
