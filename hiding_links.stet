@@ -8,7 +8,11 @@ pub data Minimum {
   by_member: Map<Text, Size> = Map(),  // These take the place of `links` for the members named.
 }
 
-pub fn Minimum.for_member(self, member: Str) -> Size { @by_member.get(member) else @links }
+pub fn Minimum.for_member(self, member: Str) -> Size {
+  claim result == if @by_member.has(member) { @by_member[member] } else { @links }
+
+  @by_member.get(member) else @links
+}
 
 // Both parts have their links in the order that they were given in.
 pub data LinkSplit {
@@ -34,6 +38,11 @@ pub fn hide_links(
   }
 
   claim every group: Set<Text> { is_cut_off(group, result.train) == is_cut_off(group, links) }
+  claim every member: Text {
+    if appears_in(result.test, member) {
+      result.train.count(link => touches(link, member)) >= minimum.for_member(member)
+    }
+  }
 
   network = Network(links, mirrors)
   is_protected = random_forest(network, edit rng)
@@ -55,6 +64,15 @@ pub fn hide_links(
     prove spans(is_protected, network, group)
   }
 
+  prove every number, member in network.members {
+    if appears_in(test, member) {
+      train.count(link => touches(link, member)) >= minimums[number]
+    }
+  } by {
+    prove any at in 0..links.size { is_hidden[at] and is_original_at(network.edges, at, number) }
+    prove kept_degree(network.edges, is_hidden, number, links.size) >= minimums[number]
+  }
+
   shortfall = target - test.size
   prove shortfall >= 0  // So the claim about the shortfall doesn't rest on a guard.
   LinkSplit { train, test, shortfall }
@@ -62,11 +80,16 @@ pub fn hide_links(
 
 // Returns the links whose originals aren't hidden, and those whose originals are.
 fn share_out(links: [Link], network: Network, is_hidden: [Bool]) -> (List<Link>, List<Link>) {
-  proved require network.edges.size == links.size and is_hidden.size == links.size
+  proved require network.is_numbering_of(links) and is_hidden.size == links.size
   claim is_permutation(result.0 + result.1, links)
   claim comes_from(result.0, links, network, is_hidden, false)
   claim comes_from(result.1, links, network, is_hidden, true)
   claim every at, edge in network.edges { is_gone(edge, is_hidden) or result.0.has(links[at]) }
+  claim every number, member in network.members {
+    result.0.count(link => touches(link, member))
+      >= kept_degree(network.edges, is_hidden, number, links.size)
+  }
+
   claim result.1.size == hidden_count(network.edges, is_hidden)
 
   var train = List<Link>(), test = List<Link>()
@@ -74,6 +97,11 @@ fn share_out(links: [Link], network: Network, is_hidden: [Bool]) -> (List<Link>,
     invariant comes_from(train, links, network, is_hidden, false)
     invariant comes_from(test, links, network, is_hidden, true)
     invariant every i in 0..at { is_gone(network.edges[i], is_hidden) or train.has(links[i]) }
+    invariant every number, member in network.members {
+      train.count(kept => touches(kept, member))
+        >= kept_degree(network.edges, is_hidden, number, at)
+    }
+
     invariant test.size == hidden_count(network.edges[..at], is_hidden)
 
     if is_hidden[network.edges[at].original] { test.push(link) } else { train.push(link) }
@@ -91,7 +119,9 @@ fn choose_hidden(
   minimums: [Size],
   target: Size,
 ) -> List<Bool> {
-  proved require is_protected.size == network.edges.size
+  proved require is_protected.size == network.edges.size and minimums.size == network.members.size
+  proved require every at in order { at < network.edges.size and network.edges[at].original == at }
+  proved require order.all_distinct(at => at)
   claim result.size == network.edges.size
   claim hidden_count(network.edges, result) <= target
   claim every at, flag in result {
@@ -101,8 +131,19 @@ fn choose_hidden(
   sizes = network.group_sizes()
   var is_hidden = List.filled(network.edges.size, false), room = target
   var degrees = network.degrees()
-  for at in order {
+  prove every member, degree in degrees {
+    degree == kept_degree(network.edges, is_hidden, member, is_hidden.size)
+  }
+
+  for step, at in order {
     invariant is_hidden.size == network.edges.size
+    invariant every later in order[step..] { not is_hidden[later] }
+    invariant degrees.size == minimums.size
+    invariant every member, degree in degrees {
+      degree == kept_degree(network.edges, is_hidden, member, is_hidden.size)
+    }
+
+    invariant keeps_minimums(network.edges, is_hidden, minimums)
     invariant every i, flag in is_hidden {
       if flag { not is_protected[i] }
     }
@@ -116,6 +157,13 @@ fn choose_hidden(
     }
 
     proof hiding_adds_its_group(network.edges, is_hidden, at)
+    prove every member in 0..degrees.size {
+      kept_degree(network.edges, is_hidden.with_item_at(at, true), member, is_hidden.size)
+        == degrees[member] - Int(is_original_at(network.edges, at, member))
+    } by {
+      hiding_takes_one(network.edges, is_hidden, at, member, is_hidden.size)
+    }
+
     is_hidden[at] = true
     room -= sizes[at]
     degrees[edge.from] -= 1
@@ -150,4 +198,27 @@ proof fn hiding_adds_its_group(edges: [Edge], is_hidden: [Bool], at: Int) {
   claim hidden_count(edges, is_hidden.with_item_at(at, true))
     == hidden_count(edges, is_hidden)
       + if is_hidden[at] { 0 } else { edges.count(edge => edge.original == at) }
+}
+
+// How many of the first `size` edges are originals that the member still has.
+spec fn kept_degree(edges: [Edge], is_hidden: [Bool], member: Int, size: Int) -> Int {
+  range_list(0, size).count(at => is_original_at(edges, at, member) and is_hidden.get(at) == false)
+}
+
+// Whether everyone who has lost a link still has their minimum, not counting copies.
+spec fn keeps_minimums(edges: [Edge], is_hidden: [Bool], minimums: [Size]) -> Bool {
+  every member, minimum in minimums {
+    every at, flag in is_hidden {
+      if flag and is_original_at(edges, at, member) {
+        kept_degree(edges, is_hidden, member, is_hidden.size) >= minimum
+      }
+    }
+  }
+}
+
+proof fn hiding_takes_one(edges: [Edge], is_hidden: [Bool], at: Int, member: Int, size: Int) {
+  require 0 <= at < is_hidden.size, not is_hidden[at]
+  claim kept_degree(edges, is_hidden.with_item_at(at, true), member, size)
+    == kept_degree(edges, is_hidden, member, size)
+      - Int(at < size and is_original_at(edges, at, member))
 }

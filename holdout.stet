@@ -12,8 +12,8 @@ part hiding_links, hiding_members
 import random
 import ./forest { random_forest, spans }
 import ./link as declared
-import ./network { Edge, Network }
-import ./terms { appears_in, are_copies, is_cut_off, new_ends }
+import ./network { Edge, Network, is_original_at }
+import ./terms { appears_in, are_copies, is_cut_off, new_ends, touches }
 
 pub type Link = declared.Link
 pub type Mirror = declared.Mirror

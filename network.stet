@@ -111,12 +111,27 @@ pub fn Network.group_sizes(self) -> List<Int> {
 
 // Returns how many originals each member is an end of.
 pub fn Network.degrees(self) -> List<Int> {
+  claim result.size == @members.size
+  claim every member, degree in result {
+    degree == range_list(0, @edges.size).count(at => is_original_at(@edges, at, member))
+  }
+
   var degrees = List.filled(@members.size, 0)
   for at, edge in @edges {
+    invariant degrees.size == @members.size
+    invariant every member, degree in degrees {
+      degree == range_list(0, at).count(i => is_original_at(@edges, i, member))
+    }
+
     if edge.original != at { continue }
     degrees[edge.from] += 1
     if edge.to != edge.from { degrees[edge.to] += 1 }
   }
 
   degrees
+}
+
+// Whether the edge at a position is an original that has this member at an end.
+pub spec fn is_original_at(edges: [Edge], at: Int, member: Int) -> Bool {
+  edges.get(at) is some(edge) and edge.original == at and (edge.from == member or edge.to == member)
 }
