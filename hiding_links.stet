@@ -144,11 +144,17 @@ fn choose_hidden(
     }
 
     invariant keeps_minimums(network.edges, is_hidden, minimums)
+    invariant every done in order[..step] {
+      is_hidden[done]
+        or is_protected[done]
+        or is_unaffordable(done, network.edges, is_hidden, minimums, target)
+    }
+
     invariant every i, flag in is_hidden {
       if flag { not is_protected[i] }
     }
 
-    invariant room >= 0 and hidden_count(network.edges, is_hidden) + room <= target
+    invariant room >= 0 and hidden_count(network.edges, is_hidden) + room == target
 
     edge = network.edges[at]
     if is_protected[at] or sizes[at] > room { continue }
@@ -214,6 +220,22 @@ spec fn keeps_minimums(edges: [Edge], is_hidden: [Bool], minimums: [Size]) -> Bo
       }
     }
   }
+}
+
+// Whether hiding one more original would pass the target, or leave an end below its minimum.
+spec fn is_unaffordable(
+  at: Int,
+  edges: [Edge],
+  is_hidden: [Bool],
+  minimums: [Size],
+  target: Int,
+) -> Bool {
+  edge = edges.get(at) else return false
+  hidden_count(edges, is_hidden) + edges.count(other => other.original == at) > target
+    or (minimums.get(edge.from) is some(minimum)
+      and kept_degree(edges, is_hidden, edge.from, is_hidden.size) <= minimum)
+    or (minimums.get(edge.to) is some(minimum)
+      and kept_degree(edges, is_hidden, edge.to, is_hidden.size) <= minimum)
 }
 
 proof fn hiding_takes_one(edges: [Edge], is_hidden: [Bool], at: Int, member: Int, size: Int) {
