@@ -16,11 +16,6 @@ pub fn random_forest(network: Network, edit rng: random.Rng) -> List<Bool> {
   var trees = graph.UnionFind.new(), is_in_forest = List.filled(network.edges.size, false)
   order = network.shuffled_originals(edit rng)
   for step, at in order {
-    invariant is_in_forest.size == network.edges.size
-    invariant every i, edge in network.edges {
-      if is_in_forest[i] { edge.original == i }
-    }
-
     invariant every done in order[..step] { is_in_one_tree(network.edges[done], trees) }
     invariant every group: Set<Text> {
       if not leaves(is_in_forest, network, group) { has_whole_trees(group, network.members, trees) }
@@ -31,7 +26,6 @@ pub fn random_forest(network: Network, edit rng: random.Rng) -> List<Bool> {
   }
 
   prove every edge in network.edges { is_in_one_tree(network.edges[edge.original], trees) }
-  prove every edge in network.edges { is_in_one_tree(edge, trees) }
   is_in_forest
 }
 

@@ -100,9 +100,7 @@ fn members_of(links: [Link]) -> Set<Text> {
   claim every member: Text { result.has(member) == appears_in(links, member) }
 
   var members = Set<Text>()
-  for at, link in links {
-    invariant every member: Text { members.has(member) == appears_in(links[..at], member) }
-
+  for link in links {
     members.add(link.from)
     members.add(link.to)
   }

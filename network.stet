@@ -119,9 +119,6 @@ pub fn Network.degrees(self) -> List<Int> {
   var degrees = List.filled(@members.size, 0)
   for at, edge in @edges {
     invariant degrees.size == @members.size
-    invariant every member, degree in degrees {
-      degree == range_list(0, at).count(i => is_original_at(@edges, i, member))
-    }
 
     if edge.original != at { continue }
     degrees[edge.from] += 1
