@@ -128,6 +128,11 @@ fn choose_hidden(
     if flag { not is_protected[at] }
   }
 
+  claim keeps_minimums(network.edges, result, minimums)
+  claim every at in order {
+    result[at] or is_protected[at] or is_unaffordable(at, network.edges, result, minimums, target)
+  }
+
   sizes = network.group_sizes()
   var is_hidden = List.filled(network.edges.size, false), room = target
   var degrees = network.degrees()

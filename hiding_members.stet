@@ -72,6 +72,7 @@ fn split_around(
   take newcomers: Set<Text>,
   target: Size,
 ) -> MemberSplit {
+  proved require newcomers.size <= target
   proved require every member: Text { members.has(member) == appears_in(links, member) }
   claim result.is_split_of(links)
   claim is_permutation(result.train + result.one_new + result.both_new, links)
