@@ -54,25 +54,8 @@ pub fn hide_links(
   is_hidden = choose_hidden(network, order, is_protected, minimums, target)
 
   (train, test) = share_out(links, network, is_hidden)
-  prove every at, link in links {
-    if is_protected[at] { train.has(link) }
-  }
-
-  prove every group: Set<Text> {
-    if is_cut_off(group, train) { is_cut_off(group, links) }
-  } by {
-    prove spans(is_protected, network, group)
-  }
-
-  prove every number, member in network.members {
-    if appears_in(test, member) {
-      train.count(link => touches(link, member)) >= minimums[number]
-    }
-  } by {
-    prove any at in 0..links.size { is_hidden[at] and is_original_at(network.edges, at, number) }
-    prove kept_degree(network.edges, is_hidden, number, links.size) >= minimums[number]
-  }
-
+  proof forest_keeps_connected(links, network, is_protected, train)
+  proof minimums_reach_training(links, network, is_hidden, minimums, train, test)
   shortfall = target - test.size
   prove shortfall >= 0  // So the claim about the shortfall doesn't rest on a guard.
   LinkSplit { train, test, shortfall }
@@ -168,13 +151,7 @@ fn choose_hidden(
     }
 
     proof hiding_adds_its_group(network.edges, is_hidden, at)
-    prove every member in 0..degrees.size {
-      kept_degree(network.edges, is_hidden.with_item_at(at, true), member, is_hidden.size)
-        == degrees[member] - Int(is_original_at(network.edges, at, member))
-    } by {
-      hiding_takes_one(network.edges, is_hidden, at, member, is_hidden.size)
-    }
-
+    proof hiding_lowers_degrees(network.edges, is_hidden, at, degrees.size)
     is_hidden[at] = true
     room -= sizes[at]
     degrees[edge.from] -= 1
@@ -182,70 +159,4 @@ fn choose_hidden(
   }
 
   is_hidden
-}
-
-// The rest is only for proofs.
-
-spec fn is_gone(edge: Edge, is_hidden: [Bool]) -> Bool { is_hidden.get(edge.original) == true }
-
-spec fn hidden_count(edges: [Edge], is_hidden: [Bool]) -> Int {
-  edges.count(edge => is_gone(edge, is_hidden))
-}
-
-spec fn comes_from(
-  part: [Link],
-  links: [Link],
-  network: Network,
-  is_hidden: [Bool],
-  flag: Bool,
-) -> Bool {
-  every link in part {
-    any at, edge in network.edges { links.get(at) == link and is_gone(edge, is_hidden) == flag }
-  }
-}
-
-proof fn hiding_adds_its_group(edges: [Edge], is_hidden: [Bool], at: Int) {
-  require 0 <= at < is_hidden.size
-  claim hidden_count(edges, is_hidden.with_item_at(at, true))
-    == hidden_count(edges, is_hidden)
-      + if is_hidden[at] { 0 } else { edges.count(edge => edge.original == at) }
-}
-
-// How many of the first `size` edges are originals that the member still has.
-spec fn kept_degree(edges: [Edge], is_hidden: [Bool], member: Int, size: Int) -> Int {
-  range_list(0, size).count(at => is_original_at(edges, at, member) and is_hidden.get(at) == false)
-}
-
-// Whether everyone who has lost a link still has their minimum, not counting copies.
-spec fn keeps_minimums(edges: [Edge], is_hidden: [Bool], minimums: [Size]) -> Bool {
-  every member, minimum in minimums {
-    every at, flag in is_hidden {
-      if flag and is_original_at(edges, at, member) {
-        kept_degree(edges, is_hidden, member, is_hidden.size) >= minimum
-      }
-    }
-  }
-}
-
-// Whether hiding one more original would pass the target, or leave an end below its minimum.
-spec fn is_unaffordable(
-  at: Int,
-  edges: [Edge],
-  is_hidden: [Bool],
-  minimums: [Size],
-  target: Int,
-) -> Bool {
-  edge = edges.get(at) else return false
-  hidden_count(edges, is_hidden) + edges.count(other => other.original == at) > target
-    or (minimums.get(edge.from) is some(minimum)
-      and kept_degree(edges, is_hidden, edge.from, is_hidden.size) <= minimum)
-    or (minimums.get(edge.to) is some(minimum)
-      and kept_degree(edges, is_hidden, edge.to, is_hidden.size) <= minimum)
-}
-
-proof fn hiding_takes_one(edges: [Edge], is_hidden: [Bool], at: Int, member: Int, size: Int) {
-  require 0 <= at < is_hidden.size, not is_hidden[at]
-  claim kept_degree(edges, is_hidden.with_item_at(at, true), member, size)
-    == kept_degree(edges, is_hidden, member, size)
-      - Int(at < size and is_original_at(edges, at, member))
 }

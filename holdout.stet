@@ -7,7 +7,7 @@
 
 pub module
 
-part hiding_links, hiding_members
+part hiding_links, hiding_members, proofs/hiding_links
 
 import random
 import ./forest { random_forest, spans }

@@ -1,0 +1,124 @@
+// The definitions and lemmas behind the claims in hiding_links.stet. None of this is compiled.
+part of holdout
+
+spec fn is_gone(edge: Edge, is_hidden: [Bool]) -> Bool { is_hidden.get(edge.original) == true }
+
+spec fn hidden_count(edges: [Edge], is_hidden: [Bool]) -> Int {
+  edges.count(edge => is_gone(edge, is_hidden))
+}
+
+spec fn comes_from(
+  part: [Link],
+  links: [Link],
+  network: Network,
+  is_hidden: [Bool],
+  flag: Bool,
+) -> Bool {
+  every link in part {
+    any at, edge in network.edges { links.get(at) == link and is_gone(edge, is_hidden) == flag }
+  }
+}
+
+proof fn hiding_adds_its_group(edges: [Edge], is_hidden: [Bool], at: Int) {
+  require 0 <= at < is_hidden.size
+  claim hidden_count(edges, is_hidden.with_item_at(at, true))
+    == hidden_count(edges, is_hidden)
+      + if is_hidden[at] { 0 } else { edges.count(edge => edge.original == at) }
+}
+
+// How many of the first `size` edges are originals that the member still has.
+spec fn kept_degree(edges: [Edge], is_hidden: [Bool], member: Int, size: Int) -> Int {
+  range_list(0, size).count(at => is_original_at(edges, at, member) and is_hidden.get(at) == false)
+}
+
+// Whether everyone who has lost a link still has their minimum, not counting copies.
+spec fn keeps_minimums(edges: [Edge], is_hidden: [Bool], minimums: [Size]) -> Bool {
+  every member, minimum in minimums {
+    every at, flag in is_hidden {
+      if flag and is_original_at(edges, at, member) {
+        kept_degree(edges, is_hidden, member, is_hidden.size) >= minimum
+      }
+    }
+  }
+}
+
+// Whether hiding one more original would pass the target, or leave an end below its minimum.
+spec fn is_unaffordable(
+  at: Int,
+  edges: [Edge],
+  is_hidden: [Bool],
+  minimums: [Size],
+  target: Int,
+) -> Bool {
+  edge = edges.get(at) else return false
+  hidden_count(edges, is_hidden) + edges.count(other => other.original == at) > target
+    or (minimums.get(edge.from) is some(minimum)
+      and kept_degree(edges, is_hidden, edge.from, is_hidden.size) <= minimum)
+    or (minimums.get(edge.to) is some(minimum)
+      and kept_degree(edges, is_hidden, edge.to, is_hidden.size) <= minimum)
+}
+
+proof fn hiding_takes_one(edges: [Edge], is_hidden: [Bool], at: Int, member: Int, size: Int) {
+  require 0 <= at < is_hidden.size, not is_hidden[at]
+  claim kept_degree(edges, is_hidden.with_item_at(at, true), member, size)
+    == kept_degree(edges, is_hidden, member, size)
+      - Int(at < size and is_original_at(edges, at, member))
+}
+
+proof fn hiding_lowers_degrees(edges: [Edge], is_hidden: [Bool], at: Int, members: Int) {
+  require 0 <= at < is_hidden.size, not is_hidden[at]
+  claim every member in 0..members {
+    kept_degree(edges, is_hidden.with_item_at(at, true), member, is_hidden.size)
+      == kept_degree(edges, is_hidden, member, is_hidden.size)
+        - Int(is_original_at(edges, at, member))
+  } by {
+    hiding_takes_one(edges, is_hidden, at, member, is_hidden.size)
+  }
+}
+
+proof fn forest_keeps_connected(
+  links: [Link],
+  network: Network,
+  is_protected: [Bool],
+  train: [Link],
+) {
+  require network.is_numbering_of(links), is_protected.size == links.size
+  require every group: Set<Text> { spans(is_protected, network, group) }
+  require every at, link in links {
+    if is_protected[at] { train.has(link) }
+  }
+
+  claim every group: Set<Text> {
+    if is_cut_off(group, train) { is_cut_off(group, links) }
+  } by {
+    prove spans(is_protected, network, group)
+  }
+}
+
+proof fn minimums_reach_training(
+  links: [Link],
+  network: Network,
+  is_hidden: [Bool],
+  minimums: [Size],
+  train: [Link],
+  test: [Link],
+) {
+  require network.is_numbering_of(links),
+    is_hidden.size == links.size,
+    minimums.size == network.members.size
+  require keeps_minimums(network.edges, is_hidden, minimums)
+  require comes_from(test, links, network, is_hidden, true)
+  require every number, member in network.members {
+    train.count(link => touches(link, member))
+      >= kept_degree(network.edges, is_hidden, number, links.size)
+  }
+
+  claim every number, member in network.members {
+    if appears_in(test, member) {
+      train.count(link => touches(link, member)) >= minimums[number]
+    }
+  } by {
+    prove any at in 0..links.size { is_hidden[at] and is_original_at(network.edges, at, number) }
+    prove kept_degree(network.edges, is_hidden, number, links.size) >= minimums[number]
+  }
+}
