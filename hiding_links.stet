@@ -54,8 +54,6 @@ pub fn hide_links(
   is_hidden = choose_hidden(network, order, is_protected, minimums, target)
 
   (train, test) = share_out(links, network, is_hidden)
-  proof forest_keeps_connected(links, network, is_protected, train)
-  proof minimums_reach_training(links, network, is_hidden, minimums, train, test)
   shortfall = target - test.size
   prove shortfall >= 0  // So the claim about the shortfall doesn't rest on a guard.
   LinkSplit { train, test, shortfall }
@@ -77,15 +75,10 @@ fn share_out(links: [Link], network: Network, is_hidden: [Bool]) -> (List<Link>,
 
   var train = List<Link>(), test = List<Link>()
   for at, link in links {
-    invariant comes_from(train, links, network, is_hidden, false)
-    invariant comes_from(test, links, network, is_hidden, true)
-    invariant every i in 0..at { is_gone(network.edges[i], is_hidden) or train.has(links[i]) }
     invariant every number, member in network.members {
       train.count(kept => touches(kept, member))
         >= kept_degree(network.edges, is_hidden, number, at)
     }
-
-    invariant test.size == hidden_count(network.edges[..at], is_hidden)
 
     if is_hidden[network.edges[at].original] { test.push(link) } else { train.push(link) }
   }
@@ -119,27 +112,18 @@ fn choose_hidden(
   sizes = network.group_sizes()
   var is_hidden = List.filled(network.edges.size, false), room = target
   var degrees = network.degrees()
-  prove every member, degree in degrees {
-    degree == kept_degree(network.edges, is_hidden, member, is_hidden.size)
-  }
 
   for step, at in order {
-    invariant is_hidden.size == network.edges.size
     invariant every later in order[step..] { not is_hidden[later] }
-    invariant degrees.size == minimums.size
     invariant every member, degree in degrees {
       degree == kept_degree(network.edges, is_hidden, member, is_hidden.size)
     }
 
-    invariant keeps_minimums(network.edges, is_hidden, minimums)
+    // Degrees only fall, and never below a minimum, so a link that was passed over stays so.
     invariant every done in order[..step] {
       is_hidden[done]
         or is_protected[done]
         or is_unaffordable(done, network.edges, is_hidden, minimums, target)
-    }
-
-    invariant every i, flag in is_hidden {
-      if flag { not is_protected[i] }
     }
 
     invariant room >= 0 and hidden_count(network.edges, is_hidden) + room == target

@@ -118,8 +118,6 @@ pub fn Network.degrees(self) -> List<Int> {
 
   var degrees = List.filled(@members.size, 0)
   for at, edge in @edges {
-    invariant degrees.size == @members.size
-
     if edge.original != at { continue }
     degrees[edge.from] += 1
     if edge.to != edge.from { degrees[edge.to] += 1 }

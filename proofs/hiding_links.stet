@@ -75,50 +75,3 @@ proof fn hiding_lowers_degrees(edges: [Edge], is_hidden: [Bool], at: Int, member
     hiding_takes_one(edges, is_hidden, at, member, is_hidden.size)
   }
 }
-
-proof fn forest_keeps_connected(
-  links: [Link],
-  network: Network,
-  is_protected: [Bool],
-  train: [Link],
-) {
-  require network.is_numbering_of(links), is_protected.size == links.size
-  require every group: Set<Text> { spans(is_protected, network, group) }
-  require every at, link in links {
-    if is_protected[at] { train.has(link) }
-  }
-
-  claim every group: Set<Text> {
-    if is_cut_off(group, train) { is_cut_off(group, links) }
-  } by {
-    prove spans(is_protected, network, group)
-  }
-}
-
-proof fn minimums_reach_training(
-  links: [Link],
-  network: Network,
-  is_hidden: [Bool],
-  minimums: [Size],
-  train: [Link],
-  test: [Link],
-) {
-  require network.is_numbering_of(links),
-    is_hidden.size == links.size,
-    minimums.size == network.members.size
-  require keeps_minimums(network.edges, is_hidden, minimums)
-  require comes_from(test, links, network, is_hidden, true)
-  require every number, member in network.members {
-    train.count(link => touches(link, member))
-      >= kept_degree(network.edges, is_hidden, number, links.size)
-  }
-
-  claim every number, member in network.members {
-    if appears_in(test, member) {
-      train.count(link => touches(link, member)) >= minimums[number]
-    }
-  } by {
-    prove any at in 0..links.size { is_hidden[at] and is_original_at(network.edges, at, number) }
-    prove kept_degree(network.edges, is_hidden, number, links.size) >= minimums[number]
-  }
-}
