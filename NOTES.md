@@ -18,3 +18,18 @@
 6. A hidden member appears nowhere in training, and each of their links is sorted by whether one
    end or both are new.
 7. The same input and the same random numbers give the same split.
+
+## Other rules
+- Names of members and relations are compared byte for byte, and any text is a name, even an empty
+  one.
+- Mirrors chain. Two mirrors of the same relation mean the same, so their links are duplicates.
+- Links between the same two members are separate unless they're duplicates or mirrors, so "ann
+  likes bo" may be hidden while "ann knows bo" stays.
+- A link from a member to themselves counts once toward their minimum, is never in the forest, and
+  has both ends new if they're hidden.
+- A member exists only through their links. A mirror or a minimum for a name that no link has is
+  accepted, so that one declaration can serve many networks.
+- Each member is equally likely to be hidden. Links aren't: a bridge never is, a link in a dense
+  part of the network is less often protected, and one with many copies fits the target less often.
+- The forest comes from a random order of the links, so not every forest is equally likely.
+- Listing the same links in another order may give another split for the same seed.

@@ -1,3 +1,92 @@
 # holdout
+Splits a network's links into a part to train on and a part to test predictions against. A careless
+split strands members, or leaves the reverse of a hidden link in plain view. This one protects a
+random spanning forest, and hides each link along with its duplicates and mirrors. It can also hide
+whole members, to test predictions about newcomers.
 
-Hides links or members of a network, so that you can test whether they are predicted.
+Add it to your program with `stet add PATH/TO/THIS/FOLDER graphs/holdout`, and then:
+
+```stet
+import graphs/holdout { Link, Mirror }
+import random
+
+fn main() {
+  links = [
+    Link("ann", "friend of", "bo"),
+    Link("bo", "friend of", "ann"),
+    Link("bo", "friend of", "cy"),
+    Link("cy", "friend of", "bo"),
+    Link("ann", "parent of", "cy"),
+    Link("cy", "child of", "ann"),
+  ]
+
+  mirrors = [Mirror.symmetric("friend of"), Mirror("parent of", "child of")]
+  var rng = random.new(7)
+
+  split = holdout.hide_links(links, mirrors, 4, edit rng)
+  Console.print("train {split.train.size}, test {split.test.size}, short by {split.shortfall}")
+
+  cold = holdout.hide_members(links, 2, edit rng)
+  Console.print("one end new {cold.one_new.size}, both {cold.both_new.size}")
+  Console.print("stranded {cold.stranded.size}")
+}
+```
+```text
+train 4, test 2, short by 2
+one end new 4, both 2
+stranded 1
+```
+A triangle can spare only one side, so that split falls short. demo/main.stet is a longer program,
+which scores a tiny recommender.
+
+## Hiding links
+`hide_links(links, mirrors, target, edit rng, minimum)` returns `train`, `test` and `shortfall`.
+- `Mirror("parent of", "child of")` says that "a parent of b" and "b child of a" are one fact.
+  Declare `Mirror.symmetric` for a relation without a direction, or its reverse can stay in training.
+- `target` counts links as you listed them, with their duplicates and mirrors.
+- `minimum` is how many links each member keeps, not counting duplicates and mirrors. It's 1 unless
+  you pass one, such as `holdout.Minimum { links: 2, by_member: Map.of_pairs([("ann", 5)]) }`.
+- Check `shortfall`. Links are tried once each, in a random order, so if it comes from minimums or
+  from links with many copies, other random numbers may get closer.
+
+## Hiding members
+`hide_members(links, target, edit rng)` picks members at random, and
+`hide_named_members(links, Set.of(["ann", "bo"]))` hides those that you name. What's left may be
+disconnected, and no minimum is kept.
+
+| Field | What it has |
+|-|-|
+| `train` | The links with no hidden end |
+| `one_new`, `both_new` | The links with one hidden end, and with two |
+| `newcomers` | The members who were hidden |
+| `stranded` | The others whose links all lead to newcomers, so training never sees them either |
+| `shortfall` | How many of the members that you asked for weren't there to hide |
+
+To hide both, or to make a validation set, call `hide_links` on an earlier split's `train`. Equal
+links always share a part, so `Set.of(split.test).has(link)` sorts your own rows, with their weights
+or dates. A million links take about half a second.
+
+## What's proved
+These hold for every call that returns, given the claims of Stet's own libraries.
+- The parts together are exactly the links that you passed in.
+- When links are hidden:
+  - No test link has a duplicate or a declared mirror in training.
+  - Members who were connected, in either direction, are still connected in training.
+  - A member who loses a link has at least their minimum of links in `train`.
+  - The size of `test` and the shortfall add up to the target, which is never passed.
+- When members are hidden:
+  - No newcomer appears in training, each link's part is set by how many of its ends are new, and
+    `stranded` is exact.
+  - The newcomers and the shortfall add up to what you asked for. A random split falls short only if
+    everyone is hidden, and a named one hides just the names that are in some link.
+
+## What's only tested
+- Links that are copies only through a chain of declared mirrors stay together, and links that
+  aren't copies are treated apart.
+- Duplicates and mirrors don't count toward a minimum.
+- `hide_links` falls short only if each link that's left is in the forest, is needed for a minimum
+  or has too many copies to fit, and the forest has no link to spare.
+- The choices are fair: duplicates don't change a link's chance of being in the forest, a small
+  target doesn't favor links on short cycles, and a member with many links is hidden no more often
+  than another.
+- A seed repeats its split, `hide_links` keeps the links' order, and no call panics.

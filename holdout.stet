@@ -2,7 +2,7 @@
 //
 //     var rng = random.new(7)
 //     mirrors = [Mirror("parent of", "child of"), Mirror.symmetric("friend of")]
-//     split = holdout.hide_links(links, mirrors, target: links.size / 10, edit rng)
+//     split = holdout.hide_links(links, mirrors, links.size / 10, edit rng)
 //     if split.shortfall > 0 { Log.line("{split.shortfall} links couldn't be hidden") }
 
 pub module
