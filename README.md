@@ -43,6 +43,7 @@ which scores a tiny recommender.
 `hide_links(links, mirrors, target, edit rng, minimum)` returns `train`, `test` and `shortfall`.
 - `Mirror("parent of", "child of")` says that "a parent of b" and "b child of a" are one fact.
   Declare `Mirror.symmetric` for a relation without a direction, or its reverse can stay in training.
+  You can declare up to `max_mirrors`, which is 2^30.
 - `target` counts links as you listed them, with their duplicates and mirrors.
 - `minimum` is how many links each member keeps, not counting duplicates and mirrors. It's 1 unless
   you pass one, such as `holdout.Minimum { links: 2, by_member: Map.of_pairs([("ann", 5)]) }`.
@@ -68,6 +69,7 @@ or dates. A million links take about half a second.
 
 ## What's proved
 These hold for every call that returns, given the claims of Stet's own libraries.
+- No call panics, unless it runs out of memory or is given more than `max_mirrors` mirrors.
 - The parts together are exactly the links that you passed in.
 - When links are hidden:
   - No test link has a duplicate or a declared mirror in training.
@@ -89,4 +91,4 @@ These hold for every call that returns, given the claims of Stet's own libraries
 - The choices are fair: duplicates don't change a link's chance of being in the forest, a small
   target doesn't favor links on short cycles, and a member with many links is hidden no more often
   than another.
-- A seed repeats its split, `hide_links` keeps the links' order, and no call panics.
+- A seed repeats its split, and `hide_links` keeps the links' order.

@@ -31,6 +31,7 @@ pub fn hide_links(
   edit rng: random.Rng,
   minimum: Minimum = Minimum {},
 ) -> LinkSplit {
+  require mirrors.size <= max_mirrors
   claim is_permutation(result.train + result.test, links)
   claim result.test.size + result.shortfall == target
   claim every hidden in result.test {

@@ -63,7 +63,7 @@ pub fn hide_named_members(links: [Link], names: Set<Text>) -> MemberSplit {
   claim every member in names { not appears_in(result.train, member) }
 
   members = members_of(links)
-  split_around(links, members, names.intersection(members), names.size)
+  split_around(links, members, names.filter(name => members.has(name)), names.size)
 }
 
 fn split_around(

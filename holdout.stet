@@ -7,6 +7,8 @@
 
 pub module
 
+must not panic
+
 part hiding_links, hiding_members, proofs/hiding_links
 
 import random
@@ -17,3 +19,4 @@ import ./terms { appears_in, are_copies, is_cut_off, new_ends, touches }
 
 pub type Link = declared.Link
 pub type Mirror = declared.Mirror
+pub const max_mirrors = declared.max_mirrors

@@ -17,3 +17,6 @@ pub fn Mirror.new(take relation: Text, take inverse: Text) -> Mirror {
 
 // Declares a relation that's its own mirror, such as "friend of".
 pub fn Mirror.symmetric(relation: Str) -> Mirror { Mirror { relation, inverse: relation } }
+
+// A mirror names two relations, each can be read two ways, and a UnionFind holds 2^32 numbers.
+pub const max_mirrors = 1 << 30

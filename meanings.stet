@@ -1,6 +1,6 @@
 // Works out which relations say the same thing, once mirrors are taken into account.
 import graph
-import ./link { Link, Mirror }
+import ./link { Link, Mirror, max_mirrors }
 import ./terms { are_mirrored }
 
 // What a relation says when it's read from a link's start, and when it's read from its end. Equal
@@ -14,6 +14,7 @@ pub spec fn Meaning.is_opposite_of(self, other: Meaning) -> Bool {
 // Returns the meaning of each link's relation. Mirrors chain, so two mirrors of one relation mean
 // the same as each other, even if no link has that relation.
 pub fn meanings_of(links: [Link], mirrors: [Mirror]) -> List<Meaning> {
+  require mirrors.size <= max_mirrors
   claim result.size == links.size
   claim every i, a in links {
     every j, b in links {

@@ -1,7 +1,7 @@
 // Turns a caller's links into numbers, and finds the links that are copies of each other. A copy is
 // a duplicate or a mirror.
 import random
-import ./link { Link, Mirror }
+import ./link { Link, Mirror, max_mirrors }
 import ./meanings { Meaning, meanings_of }
 import ./terms { are_copies }
 
@@ -11,6 +11,7 @@ pub data Edge { from: Size, to: Size, original: Size }
 
 // Members are in the order that they first appear in, and there's an edge for each link.
 pub type Network { pub readonly members: List<Text>, pub readonly edges: List<Edge> }
+  claim @members.size <= 1 << 32  // So their numbers fit in a UnionFind.
   claim every edge in @edges { edge.from < @members.size and edge.to < @members.size }
   claim every edge in @edges { has_original(edge, @edges) }
 
@@ -48,6 +49,7 @@ fn fact_of(from: Size, to: Size, meaning: Meaning) -> Fact {
 }
 
 pub fn Network.new(links: [Link], mirrors: [Mirror]) -> Network {
+  require mirrors.size <= max_mirrors
   claim result.is_numbering_of(links)
   claim every i, a in links {
     every j, b in links {
