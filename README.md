@@ -72,7 +72,7 @@ These hold for every call that returns, given the claims of Stet's own libraries
 - No call panics, unless it runs out of memory or is given more than `max_mirrors` mirrors.
 - The parts together are exactly the links that you passed in.
 - When links are hidden:
-  - No test link has a duplicate or a declared mirror in training.
+  - No test link has a duplicate or a mirror in training, even by a chain of mirrors.
   - Members who were connected, in either direction, are still connected in training.
   - A member who loses a link has at least their minimum of links in `train`.
   - The size of `test` and the shortfall add up to the target, which is never passed.
@@ -83,8 +83,7 @@ These hold for every call that returns, given the claims of Stet's own libraries
     everyone is hidden, and a named one hides just the names that are in some link.
 
 ## What's only tested
-- Links that are copies only through a chain of declared mirrors stay together, and links that
-  aren't copies are treated apart.
+- Links that aren't copies are treated apart.
 - Duplicates and mirrors don't count toward a minimum.
 - `hide_links` falls short only if each link that's left is in the forest, is needed for a minimum
   or has too many copies to fit, and the forest has no link to spare.

@@ -1,7 +1,9 @@
 // Works out which relations say the same thing, once mirrors are taken into account.
+part proofs/meanings
+
 import graph
 import ./link { Link, Mirror, max_mirrors }
-import ./terms { are_mirrored }
+import ./terms { Steps, are_chained, are_chained_in }
 
 // What a relation says when it's read from a link's start, and when it's read from its end. Equal
 // numbers say the same thing.
@@ -18,8 +20,8 @@ pub fn meanings_of(links: [Link], mirrors: [Mirror]) -> List<Meaning> {
   claim result.size == links.size
   claim every i, a in links {
     every j, b in links {
-      (a.relation != b.relation or result[i] == result[j])
-        and (not are_mirrored(a.relation, b.relation, mirrors)
+      (not are_chained(a.relation, b.relation, false, mirrors) or result[i] == result[j])
+        and (not are_chained(a.relation, b.relation, true, mirrors)
           or result[i].is_opposite_of(result[j]))
     }
   }
@@ -47,24 +49,17 @@ pub fn meanings_of(links: [Link], mirrors: [Mirror]) -> List<Meaning> {
     meanings.push(Meaning { forward, backward })
   }
 
+  prove every a in links {
+    every b in links {
+      every is_swapped: Bool {
+        if are_chained(a.relation, b.relation, is_swapped, mirrors) {
+          share_sets(a.relation, b.relation, is_swapped, relations, readings)
+        }
+      }
+    }
+  } by {
+    chained_share_sets(a.relation, b.relation, is_swapped, mirrors, relations, readings)
+  }
+
   meanings
-}
-
-// Whether each of a mirror's relations, read forward, is in one set with the other read backward.
-spec fn is_joined(mirror: Mirror, relations: Map<Text, ()>, readings: graph.UnionFind) -> Bool {
-  relations.position(mirror.relation) is some(a)
-    and relations.position(mirror.inverse) is some(b)
-    and readings.smallest_in_set(2 * a) == readings.smallest_in_set(2 * b + 1)
-    and readings.smallest_in_set(2 * a + 1) == readings.smallest_in_set(2 * b)
-}
-
-spec fn means(
-  relation: Str,
-  meaning: Meaning,
-  relations: Map<Text, ()>,
-  readings: graph.UnionFind,
-) -> Bool {
-  relations.position(relation) is some(r)
-    and meaning.forward == readings.smallest_in_set(2 * r)
-    and meaning.backward == readings.smallest_in_set(2 * r + 1)
 }

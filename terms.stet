@@ -1,4 +1,6 @@
 // The words that the package's claims are stated in. The code calls none of them.
+part proofs/terms
+
 import ./link { Link, Mirror }
 
 pub spec fn touches(link: Link, member: Str) -> Bool { link.from == member or link.to == member }
@@ -12,14 +14,36 @@ pub spec fn new_ends(link: Link, newcomers: Set<Text>) -> Int {
   Int(newcomers.has(link.from)) + Int(newcomers.has(link.to))
 }
 
-// Whether two links are duplicates, or are declared to be mirrors of each other.
+// Whether two links state the same fact, because they're duplicates or mirrors. Mirrors chain, so
+// "ann wrote emma" is a copy of "ann author of emma" if both relations mirror "written by".
 pub spec fn are_copies(a: Link, b: Link, mirrors: [Mirror]) -> Bool {
-  a == b or (a.from == b.to and a.to == b.from and are_mirrored(a.relation, b.relation, mirrors))
+  (a.from == b.from and a.to == b.to and are_chained(a.relation, b.relation, false, mirrors))
+    or (a.from == b.to and a.to == b.from and are_chained(a.relation, b.relation, true, mirrors))
 }
 
-pub spec fn are_mirrored(a: Str, b: Str, mirrors: [Mirror]) -> Bool {
+// Whether any number of mirrors lead from relation `a` to `b`, and leave a link's ends swapped or
+// as they were.
+pub spec fn are_chained(a: Str, b: Str, is_swapped: Bool, mirrors: [Mirror]) -> Bool {
+  any steps: Steps { are_chained_in(steps.count, a, b, is_swapped, mirrors) }
+}
+
+pub spec data Steps { count: Int }  // Unlike a plain Int, this has no limit.
+
+// The same, for a chain of just `steps` mirrors. Each one swaps the ends.
+pub spec fn are_chained_in(
+  steps: Int,
+  a: Str,
+  b: Str,
+  is_swapped: Bool,
+  mirrors: [Mirror],
+) -> Bool {
+  decreases max(steps, 0)
+
+  if steps <= 0 { return a == b and not is_swapped }
   any mirror in mirrors {
-    (mirror.relation == a and mirror.inverse == b) or (mirror.relation == b and mirror.inverse == a)
+    (mirror.relation == a and are_chained_in(steps - 1, mirror.inverse, b, not is_swapped, mirrors))
+      or (mirror.inverse == a
+        and are_chained_in(steps - 1, mirror.relation, b, not is_swapped, mirrors))
   }
 }
 

@@ -36,6 +36,19 @@ test "a hidden link takes its mirror along" {
   expect one.from == other.to and one.to == other.from and split.shortfall == 4
 }
 
+test "links that only a chain of mirrors makes copies are hidden together" {
+  chain = List.filled_by(5, n => Mirror("r{n}", "r{n + 1}"))
+  copies: List<Link> = [
+    Link("ann", "r0", "emma"),
+    Link("ann", "r2", "emma"),
+    Link("emma", "r5", "ann"),
+  ]
+  other = Link("emma", "r4", "ann")  // It runs the wrong way to be a copy.
+  mirrors = each(chain, chain.reversed())
+  hidden = Set.of(List.filled_by(20, seed => split_of(copies + [other], mirrors, 4, seed).test))
+  expect hidden.size == 2 and hidden.has(copies) and hidden.has([other])
+}
+
 test "a link isn't hidden if its mirror would pass the target" {
   split = split_of(friends(), [Mirror.symmetric("friend of")], 1, each(0..10))
   expect split.train == friends() and split.shortfall == 1
