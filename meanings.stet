@@ -3,14 +3,22 @@ part proofs/meanings
 
 import graph
 import ./link { Link, Mirror, max_mirrors }
-import ./terms { Steps, are_chained, are_chained_in }
+import ./terms {
+  Steps, are_chained, are_chained_in, chained_to_itself, chains_join, mirror_is_a_chain,
+}
 
 // What a relation says when it's read from a link's start, and when it's read from its end. Equal
 // numbers say the same thing.
 pub data Meaning { forward: Size, backward: Size }
 
-pub spec fn Meaning.is_opposite_of(self, other: Meaning) -> Bool {
-  @forward == other.backward and @backward == other.forward
+// Whether the meanings of relations `a` and `b` have equal numbers just where mirrors chain them.
+pub spec fn match_chains(a: Str, b: Str, of_a: Meaning, of_b: Meaning, mirrors: [Mirror]) -> Bool {
+  are_alike = are_chained(a, b, false, mirrors)
+  are_opposite = are_chained(a, b, true, mirrors)
+  (of_a.forward == of_b.forward) == are_alike
+    and (of_a.backward == of_b.backward) == are_alike
+    and (of_a.forward == of_b.backward) == are_opposite
+    and (of_a.backward == of_b.forward) == are_opposite
 }
 
 // Returns the meaning of each link's relation. Mirrors chain, so two mirrors of one relation mean
@@ -20,9 +28,7 @@ pub fn meanings_of(links: [Link], mirrors: [Mirror]) -> List<Meaning> {
   claim result.size == links.size
   claim every i, a in links {
     every j, b in links {
-      (not are_chained(a.relation, b.relation, false, mirrors) or result[i] == result[j])
-        and (not are_chained(a.relation, b.relation, true, mirrors)
-          or result[i].is_opposite_of(result[j]))
+      match_chains(a.relation, b.relation, result[i], result[j], mirrors)
     }
   }
 
@@ -30,35 +36,54 @@ pub fn meanings_of(links: [Link], mirrors: [Mirror]) -> List<Meaning> {
   var relations = Map<Text, ()>(), readings = graph.UnionFind.new()
   for at, mirror in mirrors {
     invariant every done in mirrors[..at] { is_joined(done, relations, readings) }
+    invariant is_justified(readings, relations.keys(), mirrors)
 
+    spec old_names = relations.keys()
     relation = relations.position_or_insert(mirror.relation, ())
     inverse = relations.position_or_insert(mirror.inverse, ())
+    spec names = relations.keys()
+    proof more_names_stay_justified(readings, old_names, names, mirrors)
+    proof mirror_is_a_chain(mirror, mirrors)
+    prove names[relation] == mirror.relation and names[inverse] == mirror.inverse
+
+    spec before = readings
     _ = readings.union(2 * relation, 2 * inverse + 1)
+    proof union_stays_justified(before, readings, 2 * relation, 2 * inverse + 1, names, mirrors)
+
+    spec halfway = readings
     _ = readings.union(2 * relation + 1, 2 * inverse)
+    proof union_stays_justified(halfway, readings, 2 * relation + 1, 2 * inverse, names, mirrors)
   }
 
   var meanings = List<Meaning>()
   for at, link in links {
     invariant every mirror in mirrors { is_joined(mirror, relations, readings) }
+    invariant is_justified(readings, relations.keys(), mirrors)
     invariant meanings.size == at
     invariant every i in 0..at { means(links[i].relation, meanings[i], relations, readings) }
 
+    spec old_names = relations.keys()
     relation = relations.position_or_insert(link.relation, ())
+    proof more_names_stay_justified(readings, old_names, relations.keys(), mirrors)
     forward = readings.find(2 * relation)
     backward = readings.find(2 * relation + 1)
     meanings.push(Meaning { forward, backward })
   }
 
-  prove every a in links {
-    every b in links {
-      every is_swapped: Bool {
-        if are_chained(a.relation, b.relation, is_swapped, mirrors) {
-          share_sets(a.relation, b.relation, is_swapped, relations, readings)
-        }
-      }
+  prove every i, a in links {
+    every j, b in links {
+      match_chains(a.relation, b.relation, meanings[i], meanings[j], mirrors)
     }
   } by {
-    chained_share_sets(a.relation, b.relation, is_swapped, mirrors, relations, readings)
+    meanings_match_chains(
+      a.relation,
+      b.relation,
+      meanings[i],
+      meanings[j],
+      mirrors,
+      relations,
+      readings,
+    )
   }
 
   meanings

@@ -53,7 +53,7 @@ pub fn Network.new(links: [Link], mirrors: [Mirror]) -> Network {
   claim result.is_numbering_of(links)
   claim every i, a in links {
     every j, b in links {
-      if are_copies(a, b, mirrors) { result.edges[i].original == result.edges[j].original }
+      are_copies(a, b, mirrors) == (result.edges[i].original == result.edges[j].original)
     }
   }
 

@@ -89,3 +89,125 @@ proof fn chained_share_sets(
     chain_shares_sets(steps.count, a, b, is_swapped, mirrors, relations, readings)
   }
 }
+
+// Whether two readings are the same one, or a chain of mirrors leads from one to the other.
+spec fn say_the_same(x: Int, y: Int, names: [Text], mirrors: [Mirror]) -> Bool {
+  opaque
+  x == y
+    or (0 <= x < 2 * names.size
+      and 0 <= y < 2 * names.size
+      and are_chained(names[x / 2], names[y / 2], x % 2 != y % 2, mirrors))
+}
+
+// Whether the mirrors account for each two readings that share a set.
+spec fn is_justified(readings: graph.UnionFind, names: [Text], mirrors: [Mirror]) -> Bool {
+  every x: Int {
+    every y: Int {
+      if readings.smallest_in_set(x) == readings.smallest_in_set(y) {
+        say_the_same(x, y, names, mirrors)
+      }
+    }
+  }
+}
+
+proof fn sayings_join(x: Int, y: Int, z: Int, names: [Text], mirrors: [Mirror]) {
+  claim if say_the_same(x, y, names, mirrors) and say_the_same(y, z, names, mirrors) {
+    say_the_same(x, z, names, mirrors)
+  }
+
+  if 0 <= x < 2 * names.size and 0 <= y < 2 * names.size and 0 <= z < 2 * names.size {
+    chains_join(names[x / 2], names[y / 2], names[z / 2], x % 2 != y % 2, y % 2 != z % 2, mirrors)
+  }
+}
+
+proof fn more_names_stay_justified(
+  readings: graph.UnionFind,
+  names: [Text],
+  more: [Text],
+  mirrors: [Mirror],
+) {
+  require is_justified(readings, names, mirrors), names.size <= more.size
+  require every at, name in names { more[at] == name }
+  claim is_justified(readings, more, mirrors)
+
+  prove every x: Int {
+    every y: Int {
+      if say_the_same(x, y, names, mirrors) { say_the_same(x, y, more, mirrors) }
+    }
+  }
+}
+
+spec fn share_a_set(x: Int, y: Int, sets: graph.UnionFind) -> Bool {
+  sets.smallest_in_set(x) == sets.smallest_in_set(y)
+}
+
+proof fn union_stays_justified(
+  before: graph.UnionFind,
+  after: graph.UnionFind,
+  a: Size,
+  b: Size,
+  names: [Text],
+  mirrors: [Mirror],
+) {
+  require is_justified(before, names, mirrors)
+  require say_the_same(a, b, names, mirrors), say_the_same(b, a, names, mirrors)
+  require every x: Int {
+    every y: Int {
+      if share_a_set(x, y, after) {
+        share_a_set(x, y, before)
+          or (share_a_set(x, a, before) and share_a_set(b, y, before))
+          or (share_a_set(x, b, before) and share_a_set(a, y, before))
+      }
+    }
+  }
+
+  claim is_justified(after, names, mirrors)
+
+  prove every x: Int {
+    every y: Int {
+      if share_a_set(x, y, after) { say_the_same(x, y, names, mirrors) }
+    }
+  } by {
+    sayings_join(x, a, b, names, mirrors)
+    sayings_join(x, b, y, names, mirrors)
+    sayings_join(x, b, a, names, mirrors)
+    sayings_join(x, a, y, names, mirrors)
+  }
+}
+
+proof fn meanings_match_chains(
+  a: Str,
+  b: Str,
+  of_a: Meaning,
+  of_b: Meaning,
+  mirrors: [Mirror],
+  relations: Map<Text, ()>,
+  readings: graph.UnionFind,
+) {
+  require means(a, of_a, relations, readings), means(b, of_b, relations, readings)
+  require every mirror in mirrors { is_joined(mirror, relations, readings) }
+  require is_justified(readings, relations.keys(), mirrors)
+  claim match_chains(a, b, of_a, of_b, mirrors)
+
+  chained_share_sets(a, b, false, mirrors, relations, readings)
+  chained_share_sets(a, b, true, mirrors, relations, readings)
+  chained_to_itself(a, mirrors)
+  if relations.position(a) is some(r) and relations.position(b) is some(s) {
+    prove relations.keys()[r] == a and relations.keys()[s] == b
+    prove if say_the_same(2 * r, 2 * s, relations.keys(), mirrors) {
+      are_chained(a, b, false, mirrors)
+    }
+
+    prove if say_the_same(2 * r + 1, 2 * s + 1, relations.keys(), mirrors) {
+      are_chained(a, b, false, mirrors)
+    }
+
+    prove if say_the_same(2 * r, 2 * s + 1, relations.keys(), mirrors) {
+      are_chained(a, b, true, mirrors)
+    }
+
+    prove if say_the_same(2 * r + 1, 2 * s, relations.keys(), mirrors) {
+      are_chained(a, b, true, mirrors)
+    }
+  }
+}

@@ -23,7 +23,7 @@ pub proof fn mirrors_make_copies(
 pub proof fn duplicates_are_copies(link: Link, mirrors: [Mirror]) {
   claim are_copies(link, link, mirrors)
 
-  chained_by(Steps { count: 0 }, link.relation, link.relation, false, mirrors)
+  chained_to_itself(link.relation, mirrors)
 }
 
 spec fn is_declared_mirror(a: Link, b: Link, mirrors: [Mirror]) -> Bool {
@@ -36,4 +36,66 @@ spec fn is_declared_mirror(a: Link, b: Link, mirrors: [Mirror]) -> Bool {
 proof fn chained_by(steps: Steps, a: Str, b: Str, is_swapped: Bool, mirrors: [Mirror]) {
   require are_chained_in(steps.count, a, b, is_swapped, mirrors)
   claim are_chained(a, b, is_swapped, mirrors)
+}
+
+pub proof fn chained_to_itself(a: Str, mirrors: [Mirror]) {
+  claim are_chained(a, a, false, mirrors)
+
+  chained_by(Steps { count: 0 }, a, a, false, mirrors)
+}
+
+pub proof fn mirror_is_a_chain(mirror: Mirror, mirrors: [Mirror]) {
+  require mirrors.has(mirror)
+  claim are_chained(mirror.relation, mirror.inverse, true, mirrors)
+  claim are_chained(mirror.inverse, mirror.relation, true, mirrors)
+
+  prove are_chained_in(0, mirror.inverse, mirror.inverse, false, mirrors)
+  prove are_chained_in(0, mirror.relation, mirror.relation, false, mirrors)
+
+  chained_by(Steps { count: 1 }, mirror.relation, mirror.inverse, true, mirrors)
+  chained_by(Steps { count: 1 }, mirror.inverse, mirror.relation, true, mirrors)
+}
+
+// `first` and `second` say whether each chain swaps the ends.
+pub proof fn chains_join(a: Str, b: Str, c: Str, first: Bool, second: Bool, mirrors: [Mirror]) {
+  claim if are_chained(a, b, first, mirrors) and are_chained(b, c, second, mirrors) {
+    are_chained(a, c, first != second, mirrors)
+  }
+
+  prove every m: Steps {
+    every n: Steps {
+      if are_chained_in(m.count, a, b, first, mirrors)
+          and are_chained_in(n.count, b, c, second, mirrors) {
+        are_chained(a, c, first != second, mirrors)
+      }
+    }
+  } by {
+    steps_add(max(m.count, 0), max(n.count, 0), a, b, c, first, second, mirrors)
+    chained_by(Steps { count: max(m.count, 0) + max(n.count, 0) }, a, c, first != second, mirrors)
+  }
+}
+
+proof fn steps_add(
+  m: Int,
+  n: Int,
+  a: Str,
+  b: Str,
+  c: Str,
+  first: Bool,
+  second: Bool,
+  mirrors: [Mirror],
+) {
+  require m >= 0, are_chained_in(m, a, b, first, mirrors)
+  require n >= 0, are_chained_in(n, b, c, second, mirrors)
+  claim are_chained_in(m + n, a, c, first != second, mirrors)
+  decreases m
+
+  if m == 0 { return }
+  prove every next: Text {
+    if are_chained_in(m - 1, next, b, not first, mirrors) {
+      are_chained_in(m + n - 1, next, c, first == second, mirrors)
+    }
+  } by {
+    steps_add(m - 1, n, next, b, c, not first, second, mirrors)
+  }
 }
