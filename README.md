@@ -74,7 +74,8 @@ These hold for every call that returns, given the claims of Stet's own libraries
 - When links are hidden:
   - No test link has a duplicate or a mirror in training, even by a chain of mirrors.
   - Members who were connected, in either direction, are still connected in training.
-  - A member who loses a link has at least their minimum of links in `train`.
+  - A member who loses a link has at least their minimum of links in `train`, counting a link and
+    all its copies as one.
   - The size of `test` and the shortfall add up to the target, which is never passed.
 - When members are hidden:
   - No newcomer appears in training, each link's part is set by how many of its ends are new, and
@@ -83,8 +84,6 @@ These hold for every call that returns, given the claims of Stet's own libraries
     everyone is hidden, and a named one hides just the names that are in some link.
 
 ## What's only tested
-- Links that aren't copies are treated apart.
-- Duplicates and mirrors don't count toward a minimum.
 - `hide_links` falls short only if each link that's left is in the forest, is needed for a minimum
   or has too many copies to fit, and the forest has no link to spare.
 - The choices are fair: duplicates don't change a link's chance of being in the forest, a small

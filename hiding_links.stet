@@ -41,7 +41,7 @@ pub fn hide_links(
   claim every group: Set<Text> { is_cut_off(group, result.train) == is_cut_off(group, links) }
   claim every member: Text {
     if appears_in(result.test, member) {
-      result.train.count(link => touches(link, member)) >= minimum.for_member(member)
+      degree_of(member, result.train, mirrors) >= minimum.for_member(member)
     }
   }
 
@@ -55,6 +55,7 @@ pub fn hide_links(
   is_hidden = choose_hidden(network, order, is_protected, minimums, target)
 
   (train, test) = share_out(links, network, is_hidden)
+  proof training_has_kept_degrees(links, mirrors, network, is_hidden)
   shortfall = target - test.size
   prove shortfall >= 0  // So the claim about the shortfall doesn't rest on a guard.
   LinkSplit { train, test, shortfall }
@@ -64,22 +65,14 @@ pub fn hide_links(
 fn share_out(links: [Link], network: Network, is_hidden: [Bool]) -> (List<Link>, List<Link>) {
   proved require network.is_numbering_of(links) and is_hidden.size == links.size
   claim is_permutation(result.0 + result.1, links)
-  claim comes_from(result.0, links, network, is_hidden, false)
-  claim comes_from(result.1, links, network, is_hidden, true)
-  claim every at, edge in network.edges { is_gone(edge, is_hidden) or result.0.has(links[at]) }
-  claim every number, member in network.members {
-    result.0.count(link => touches(link, member))
-      >= kept_degree(network.edges, is_hidden, number, links.size)
-  }
-
+  claim result.0 == part_of(links, network.edges, is_hidden, false, links.size)
+  claim result.1 == part_of(links, network.edges, is_hidden, true, links.size)
   claim result.1.size == hidden_count(network.edges, is_hidden)
 
   var train = List<Link>(), test = List<Link>()
   for at, link in links {
-    invariant every number, member in network.members {
-      train.count(kept => touches(kept, member))
-        >= kept_degree(network.edges, is_hidden, number, at)
-    }
+    invariant train == part_of(links, network.edges, is_hidden, false, at)
+    invariant test == part_of(links, network.edges, is_hidden, true, at)
 
     if is_hidden[network.edges[at].original] { test.push(link) } else { train.push(link) }
   }

@@ -15,7 +15,7 @@ import random
 import ./forest { random_forest, spans }
 import ./link as declared
 import ./network { Edge, Network, is_original_at }
-import ./terms { appears_in, are_copies, is_cut_off, new_ends, touches }
+import ./terms { appears_in, are_copies, degree_of, is_cut_off, new_ends, touches }
 
 pub type Link = declared.Link
 pub type Mirror = declared.Mirror

@@ -13,7 +13,7 @@ pub data Edge { from: Size, to: Size, original: Size }
 pub type Network { pub readonly members: List<Text>, pub readonly edges: List<Edge> }
   claim @members.size <= 1 << 32  // So their numbers fit in a UnionFind.
   claim every edge in @edges { edge.from < @members.size and edge.to < @members.size }
-  claim every edge in @edges { has_original(edge, @edges) }
+  claim every at, edge in @edges { edge.original <= at and has_original(edge, @edges) }
 
 // Whether an edge's original is its own original, and joins the same two members.
 pub spec fn has_original(edge: Edge, edges: [Edge]) -> Bool {
@@ -30,6 +30,15 @@ pub spec fn Network.is_numbering_of(self, links: [Link]) -> Bool {
     and every at, edge in @edges {
       @members.get(edge.from) == links[at].from and @members.get(edge.to) == links[at].to
     }
+}
+
+// Whether two edges have the same original exactly when their links are copies.
+pub spec fn Network.groups_copies_in(self, links: [Link], mirrors: [Mirror]) -> Bool {
+  @edges.size == links.size and every i, a in links {
+    every j, b in links {
+      are_copies(a, b, mirrors) == (@edges[i].original == @edges[j].original)
+    }
+  }
 }
 
 // What a link says, read from its lower-numbered end. Copies have the same Fact.
@@ -50,12 +59,7 @@ fn fact_of(from: Size, to: Size, meaning: Meaning) -> Fact {
 
 pub fn Network.new(links: [Link], mirrors: [Mirror]) -> Network {
   require mirrors.size <= max_mirrors
-  claim result.is_numbering_of(links)
-  claim every i, a in links {
-    every j, b in links {
-      are_copies(a, b, mirrors) == (result.edges[i].original == result.edges[j].original)
-    }
-  }
+  claim result.is_numbering_of(links) and result.groups_copies_in(links, mirrors)
 
   meanings = meanings_of(links, mirrors)
   var members = Map<Text, ()>(), originals = Map<Fact, Size>(), edges = List<Edge>()

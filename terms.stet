@@ -47,6 +47,14 @@ pub spec fn are_chained_in(
   }
 }
 
+// How many links a member has. A link isn't counted if it's a copy of an earlier one.
+pub spec fn degree_of(member: Str, links: [Link], mirrors: [Mirror]) -> Int {
+  link = links.last() else return 0
+  earlier = links[..links.size - 1]
+  is_repeat = any other in earlier { are_copies(link, other, mirrors) }
+  degree_of(member, earlier, mirrors) + Int(touches(link, member) and not is_repeat)
+}
+
 // Whether no link leads from a member of `group` to anyone outside it. Two members are connected
 // exactly when no such group has one of them without the other.
 pub spec fn is_cut_off(group: Set<Text>, links: [Link]) -> Bool {

@@ -7,16 +7,31 @@ spec fn hidden_count(edges: [Edge], is_hidden: [Bool]) -> Int {
   edges.count(edge => is_gone(edge, is_hidden))
 }
 
-spec fn comes_from(
-  part: [Link],
+// Those of the first `size` links that go to the test part, or else those that go to training.
+spec fn part_of(
   links: [Link],
-  network: Network,
+  edges: [Edge],
   is_hidden: [Bool],
-  flag: Bool,
-) -> Bool {
-  every link in part {
-    any at, edge in network.edges { links.get(at) == link and is_gone(edge, is_hidden) == flag }
+  is_test: Bool,
+  size: Int,
+) -> [Link] {
+  claim every link in result {
+    any at, edge in edges {
+      at < size and links.get(at) == link and is_gone(edge, is_hidden) == is_test
+    }
   }
+
+  claim every at, link in links {
+    if at < size and edges.get(at) is some(edge) and is_gone(edge, is_hidden) == is_test {
+      result.has(link)
+    }
+  }
+
+  if size <= 0 { return [] }
+  earlier = part_of(links, edges, is_hidden, is_test, size - 1)
+  link = links.get(size - 1) else return earlier
+  edge = edges.get(size - 1) else return earlier
+  if is_gone(edge, is_hidden) == is_test { earlier + [link] } else { earlier }
 }
 
 proof fn hiding_adds_its_group(edges: [Edge], is_hidden: [Bool], at: Int) {
@@ -73,5 +88,54 @@ proof fn hiding_lowers_degrees(edges: [Edge], is_hidden: [Bool], at: Int, member
         - Int(is_original_at(edges, at, member))
   } by {
     hiding_takes_one(edges, is_hidden, at, member, is_hidden.size)
+  }
+}
+
+proof fn prefix_has_kept_degree(
+  links: [Link],
+  mirrors: [Mirror],
+  network: Network,
+  is_hidden: [Bool],
+  member: Int,
+  size: Int,
+) {
+  require network.is_numbering_of(links), network.groups_copies_in(links, mirrors)
+  require is_hidden.size == links.size, 0 <= member < network.members.size, 0 <= size <= links.size
+  claim degree_of(
+    network.members[member],
+    part_of(links, network.edges, is_hidden, false, size),
+    mirrors,
+  ) == kept_degree(network.edges, is_hidden, member, size)
+  decreases size
+
+  if size == 0 { return }
+  at = size - 1
+  edge = network.edges[at]
+  earlier = part_of(links, network.edges, is_hidden, false, at)
+  prefix_has_kept_degree(links, mirrors, network, is_hidden, member, at)
+  if not is_gone(edge, is_hidden) {
+    prove if edge.original != at {
+      earlier.has(links[edge.original]) and are_copies(links[at], links[edge.original], mirrors)
+    }
+
+    prove (edge.original != at) == any other in earlier { are_copies(links[at], other, mirrors) }
+    prove (earlier + [links[at]])[..earlier.size] == earlier
+  }
+}
+
+// Counting a member's originals that aren't hidden gives their degree in training.
+proof fn training_has_kept_degrees(
+  links: [Link],
+  mirrors: [Mirror],
+  network: Network,
+  is_hidden: [Bool],
+) {
+  require network.is_numbering_of(links), network.groups_copies_in(links, mirrors)
+  require is_hidden.size == links.size
+  claim every member, name in network.members {
+    degree_of(name, part_of(links, network.edges, is_hidden, false, links.size), mirrors)
+      == kept_degree(network.edges, is_hidden, member, links.size)
+  } by {
+    prefix_has_kept_degree(links, mirrors, network, is_hidden, member, links.size)
   }
 }

@@ -26,6 +26,15 @@ pub proof fn duplicates_are_copies(link: Link, mirrors: [Mirror]) {
   chained_to_itself(link.relation, mirrors)
 }
 
+// A single friend never meets a minimum of 2, however the friendship is written down.
+pub proof fn copies_count_once(member: Str, links: [Link], mirrors: [Mirror]) {
+  require links.size > 0, touches(links[0], member)
+  require every link in links { are_copies(link, links[0], mirrors) }
+  claim degree_of(member, links, mirrors) == 1
+
+  if links.size > 1 { copies_count_once(member, links[..links.size - 1], mirrors) }
+}
+
 spec fn is_declared_mirror(a: Link, b: Link, mirrors: [Mirror]) -> Bool {
   a.from == b.to and a.to == b.from and any mirror in mirrors {
     (mirror.relation == a.relation and mirror.inverse == b.relation)
