@@ -1,4 +1,6 @@
 // Picks the links that hold a network together.
+part proofs/forest
+
 import graph
 import random
 import ./network { Edge, Network }
@@ -12,6 +14,7 @@ pub fn random_forest(network: Network, edit rng: random.Rng) -> List<Bool> {
   }
 
   claim every group: Set<Text> { spans(result, network, group) }
+  claim has_no_cycle(result, network)
 
   var trees = graph.UnionFind.new(), is_in_forest = List.filled(network.edges.size, false)
   order = network.shuffled_originals(edit rng)
@@ -21,7 +24,17 @@ pub fn random_forest(network: Network, edit rng: random.Rng) -> List<Bool> {
       if not leaves(is_in_forest, network, group) { has_whole_trees(group, network.members, trees) }
     }
 
+    invariant every done, edge in network.edges {
+      if is_in_forest[done] { is_in_one_tree(edge, trees) }
+    }
+
+    invariant has_no_cycle(is_in_forest, network)
+
     edge = network.edges[at]
+    proof if not is_in_one_tree(edge, trees) {
+      joining_trees_makes_no_cycle(at, is_in_forest, network, trees)
+    }
+
     if trees.union(edge.from, edge.to) { is_in_forest[at] = true }
   }
 
@@ -47,15 +60,19 @@ spec fn crosses(edge: Edge, members: [Text], group: Set<Text>) -> Bool {
     and group.has(from) != group.has(to)
 }
 
-spec fn is_in_one_tree(edge: Edge, trees: graph.UnionFind) -> Bool {
-  trees.smallest_in_set(edge.from) == trees.smallest_in_set(edge.to)
+// Whether each flagged edge is the only flagged one that leads out of some group.
+pub spec fn has_no_cycle(flags: [Bool], network: Network) -> Bool {
+  every at, flag in flags {
+    if flag {
+      any side: SpecSet<Text> { is_only_exit(at, flags, network, side) }
+    }
+  }
 }
 
-spec fn has_whole_trees(group: Set<Text>, members: [Text], trees: graph.UnionFind) -> Bool {
-  every a in 0..members.size {
-    every b in 0..members.size {
-      trees.smallest_in_set(a) != trees.smallest_in_set(b)
-        or group.has(members[a]) == group.has(members[b])
+pub spec fn is_only_exit(exit: Int, flags: [Bool], network: Network, side: SpecSet<Text>) -> Bool {
+  every at, edge in network.edges {
+    if flags.get(at) == true {
+      (side.has(network.members[edge.from]) != side.has(network.members[edge.to])) == (at == exit)
     }
   }
 }

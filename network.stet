@@ -12,6 +12,7 @@ pub data Edge { from: Size, to: Size, original: Size }
 // Members are in the order that they first appear in, and there's an edge for each link.
 pub type Network { pub readonly members: List<Text>, pub readonly edges: List<Edge> }
   claim @members.size <= 1 << 32  // So their numbers fit in a UnionFind.
+  claim @members.all_distinct(member => member)
   claim every edge in @edges { edge.from < @members.size and edge.to < @members.size }
   claim every at, edge in @edges { edge.original <= at and has_original(edge, @edges) }
 
@@ -25,11 +26,9 @@ pub spec fn has_original(edge: Edge, edges: [Edge]) -> Bool {
 
 // Whether the edges are these links, with one number for each name.
 pub spec fn Network.is_numbering_of(self, links: [Link]) -> Bool {
-  @edges.size == links.size
-    and @members.all_distinct(member => member)
-    and every at, edge in @edges {
-      @members.get(edge.from) == links[at].from and @members.get(edge.to) == links[at].to
-    }
+  @edges.size == links.size and every at, edge in @edges {
+    @members.get(edge.from) == links[at].from and @members.get(edge.to) == links[at].to
+  }
 }
 
 // Whether two edges have the same original exactly when their links are copies.

@@ -1,0 +1,74 @@
+// The definitions and lemmas behind the claims in forest.stet. None of this is compiled.
+part of forest
+
+spec fn is_in_one_tree(edge: Edge, trees: graph.UnionFind) -> Bool {
+  trees.smallest_in_set(edge.from) == trees.smallest_in_set(edge.to)
+}
+
+spec fn has_whole_trees(group: Set<Text>, members: [Text], trees: graph.UnionFind) -> Bool {
+  every a in 0..members.size {
+    every b in 0..members.size {
+      trees.smallest_in_set(a) != trees.smallest_in_set(b)
+        or group.has(members[a]) == group.has(members[b])
+    }
+  }
+}
+
+// The names of the members who are in one tree with `member`.
+spec fn tree_of(member: Int, members: [Text], trees: graph.UnionFind) -> SpecSet<Text> {
+  claim every name: Text {
+    if result.has(name) { members.has(name) }
+  }
+
+  claim if members.all_distinct(name => name) {
+    every at, name in members {
+      result.has(name) == (trees.smallest_in_set(at) == trees.smallest_in_set(member))
+    }
+  }
+
+  last = members.last() else return SpecSet<Text>()
+  earlier = tree_of(member, members[..members.size - 1], trees)
+  is_in_tree = trees.smallest_in_set(members.size - 1) == trees.smallest_in_set(member)
+  if is_in_tree { earlier.with_key(last) } else { earlier }
+}
+
+// Moves the members of `tree` across, into `side` or out of it.
+spec fn flipped(side: SpecSet<Text>, tree: SpecSet<Text>) -> SpecSet<Text> {
+  opaque
+
+  claim every name: Text { result.has(name) == (side.has(name) != tree.has(name)) }
+
+  side.difference(tree).union(tree.difference(side))
+}
+
+// A new edge between two trees is the only exit from either. If it also crosses the side that an
+// older edge was the only exit from, moving one of those trees across mends that side.
+proof fn joining_trees_makes_no_cycle(
+  new: Int,
+  flags: [Bool],
+  network: Network,
+  trees: graph.UnionFind,
+) {
+  require flags.size == network.edges.size, network.members.all_distinct(name => name)
+  require 0 <= new < flags.size, not is_in_one_tree(network.edges[new], trees)
+  require every at, edge in network.edges {
+    if flags[at] { is_in_one_tree(edge, trees) }
+  }
+
+  require has_no_cycle(flags, network)
+  claim has_no_cycle(flags.with_item_at(new, true), network)
+
+  more = flags.with_item_at(new, true)
+  tree = tree_of(network.edges[new].from, network.members, trees)
+  prove is_only_exit(new, more, network, tree)
+  prove every at, flag in flags {
+    every side: SpecSet<Text> {
+      if flag and is_only_exit(at, flags, network, side) {
+        any mended: SpecSet<Text> { is_only_exit(at, more, network, mended) }
+      }
+    }
+  } by {
+    prove is_only_exit(at, more, network, side)
+      or is_only_exit(at, more, network, flipped(side, tree))
+  }
+}
