@@ -77,6 +77,8 @@ These hold for every call that returns, given the claims of Stet's own libraries
   - A member who loses a link has at least their minimum of links in `train`, counting a link and
     all its copies as one.
   - The size of `test` and the shortfall add up to the target, which is never passed.
+  - It falls short only if each link that's left has too many copies to fit, is needed for a minimum,
+    or belongs to one set of links that has no cycle.
 - When members are hidden:
   - No newcomer appears in training, each link's part is set by how many of its ends are new, and
     `stranded` is exact.
@@ -84,8 +86,6 @@ These hold for every call that returns, given the claims of Stet's own libraries
     everyone is hidden, and a named one hides just the names that are in some link.
 
 ## What's only tested
-- `hide_links` falls short only if each link that's left is in the forest, is needed for a minimum
-  or has too many copies to fit, and the forest has no link to spare.
 - The choices are fair: duplicates don't change a link's chance of being in the forest, a small
   target doesn't favor links on short cycles, and a member with many links is hidden no more often
   than another.

@@ -21,6 +21,16 @@ pub data LinkSplit {
   shortfall: Size,  // How many fewer links `test` has than the target.
 }
 
+// The links in training that neither the target nor a minimum keeps there. Each would fit in the
+// shortfall along with its copies, and both its ends have more links than their minimum.
+pub spec fn LinkSplit.spare_links(self, mirrors: [Mirror], minimum: Minimum) -> [Link] {
+  @train.filter(link => {
+    @train.count(other => are_copies(link, other, mirrors)) <= @shortfall
+      and degree_of(link.from, @train, mirrors) > minimum.for_member(link.from)
+      and degree_of(link.to, @train, mirrors) > minimum.for_member(link.to)
+  })
+}
+
 // Hides up to `target` random links. Training keeps each member's minimum, and a random spanning
 // forest, so members who were connected still are. Duplicates and mirrors go along with a link, and
 // count toward the target.
@@ -45,6 +55,9 @@ pub fn hide_links(
     }
   }
 
+  // A split only falls short once its spare links are down to a forest.
+  claim is_forest(result.spare_links(mirrors, minimum), mirrors)
+
   network = Network(links, mirrors)
   is_protected = random_forest(network, edit rng)
 
@@ -58,7 +71,18 @@ pub fn hide_links(
   proof training_has_kept_degrees(links, mirrors, network, is_hidden)
   shortfall = target - test.size
   prove shortfall >= 0  // So the claim about the shortfall doesn't rest on a guard.
-  LinkSplit { train, test, shortfall }
+  split = LinkSplit { train, test, shortfall }
+  proof spare_links_are_protected(
+    split, links, mirrors, minimum, network, is_hidden, is_protected, minimums, target,
+  )
+  proof protected_links_are_a_forest(
+    split.spare_links(mirrors, minimum),
+    links,
+    mirrors,
+    network,
+    is_protected,
+  )
+  split
 }
 
 // Returns the links whose originals aren't hidden, and those whose originals are.

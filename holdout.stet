@@ -12,10 +12,12 @@ must not panic
 part hiding_links, hiding_members, proofs/hiding_links
 
 import random
-import ./forest { random_forest, spans }
+import ./forest { has_no_cycle, is_only_exit, random_forest, spans }
 import ./link as declared
 import ./network { Edge, Network, is_original_at }
-import ./terms { appears_in, are_copies, degree_of, is_cut_off, new_ends, touches }
+import ./terms {
+  appears_in, are_copies, crosses_alone, degree_of, is_cut_off, is_forest, new_ends, touches,
+}
 
 pub type Link = declared.Link
 pub type Mirror = declared.Mirror

@@ -60,3 +60,22 @@ pub spec fn degree_of(member: Str, links: [Link], mirrors: [Mirror]) -> Int {
 pub spec fn is_cut_off(group: Set<Text>, links: [Link]) -> Bool {
   every link in links { group.has(link.from) == group.has(link.to) }
 }
+
+// Whether the links form no cycle, if copies are taken as one. That's so when, for each link, the
+// members can be put on two sides so that just it and its copies cross.
+pub spec fn is_forest(links: [Link], mirrors: [Mirror]) -> Bool {
+  every link in links {
+    any side: SpecSet<Text> { crosses_alone(link, side, links, mirrors) }
+  }
+}
+
+pub spec fn crosses_alone(
+  link: Link,
+  side: SpecSet<Text>,
+  links: [Link],
+  mirrors: [Mirror],
+) -> Bool {
+  every other in links {
+    (side.has(other.from) != side.has(other.to)) == are_copies(link, other, mirrors)
+  }
+}

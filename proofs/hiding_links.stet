@@ -139,3 +139,94 @@ proof fn training_has_kept_degrees(
     prefix_has_kept_degree(links, mirrors, network, is_hidden, member, links.size)
   }
 }
+
+// Whether each link in `part` has a protected original.
+spec fn are_protected(part: [Link], links: [Link], edges: [Edge], is_protected: [Bool]) -> Bool {
+  every link in part {
+    any at, edge in edges {
+      links.get(at) == link and is_protected.get(edge.original) == true
+    }
+  }
+}
+
+proof fn copies_stay_in_training(
+  links: [Link],
+  mirrors: [Mirror],
+  network: Network,
+  is_hidden: [Bool],
+  at: Int,
+  size: Int,
+) {
+  require network.groups_copies_in(links, mirrors), 0 <= size <= links.size
+  require 0 <= at < links.size, not is_gone(network.edges[at], is_hidden)
+  claim part_of(links, network.edges, is_hidden, false, size)
+      .count(other => are_copies(links[at], other, mirrors))
+    == network.edges[..size].count(edge => edge.original == network.edges[at].original)
+  decreases size
+
+  if size > 0 {
+    copies_stay_in_training(links, mirrors, network, is_hidden, at, size - 1)
+  }
+}
+
+proof fn spare_links_are_protected(
+  split: LinkSplit,
+  links: [Link],
+  mirrors: [Mirror],
+  minimum: Minimum,
+  network: Network,
+  is_hidden: [Bool],
+  is_protected: [Bool],
+  minimums: [Size],
+  target: Int,
+) {
+  require network.is_numbering_of(links), network.groups_copies_in(links, mirrors)
+  require is_hidden.size == links.size, is_protected.size == links.size
+  require minimums.size == network.members.size
+  require every member, name in network.members { minimums[member] == minimum.for_member(name) }
+  require split.train == part_of(links, network.edges, is_hidden, false, links.size)
+  require split.shortfall == target - hidden_count(network.edges, is_hidden)
+  require every at, edge in network.edges {
+    if edge.original == at {
+      is_hidden[at]
+        or is_protected[at]
+        or is_unaffordable(at, network.edges, is_hidden, minimums, target)
+    }
+  }
+
+  claim are_protected(split.spare_links(mirrors, minimum), links, network.edges, is_protected)
+
+  training_has_kept_degrees(links, mirrors, network, is_hidden)
+  prove every at, edge in network.edges {
+    if not is_gone(edge, is_hidden) and split.spare_links(mirrors, minimum).has(links[at]) {
+      is_protected[edge.original]
+    }
+  } by {
+    copies_stay_in_training(links, mirrors, network, is_hidden, at, links.size)
+    prove network.edges.count(other => other.original == edge.original) <= split.shortfall
+    prove kept_degree(network.edges, is_hidden, edge.from, links.size) > minimums[edge.from]
+    prove kept_degree(network.edges, is_hidden, edge.to, links.size) > minimums[edge.to]
+    prove not is_unaffordable(edge.original, network.edges, is_hidden, minimums, target)
+  }
+}
+
+proof fn protected_links_are_a_forest(
+  part: [Link],
+  links: [Link],
+  mirrors: [Mirror],
+  network: Network,
+  is_protected: [Bool],
+) {
+  require network.is_numbering_of(links), network.groups_copies_in(links, mirrors)
+  require has_no_cycle(is_protected, network),
+    are_protected(part, links, network.edges, is_protected)
+  claim is_forest(part, mirrors)
+
+  prove every at, edge in network.edges {
+    every side: SpecSet<Text> {
+      if is_only_exit(edge.original, is_protected, network, side) {
+        crosses_alone(links[at], side, part, mirrors)
+      }
+    }
+  }
+}

@@ -35,6 +35,16 @@ pub proof fn copies_count_once(member: Str, links: [Link], mirrors: [Mirror]) {
   if links.size > 1 { copies_count_once(member, links[..links.size - 1], mirrors) }
 }
 
+// So a split that leaves a whole triangle of spare links in training breaks its claims.
+pub proof fn a_triangle_is_no_forest(a: Link, b: Link, c: Link, links: [Link], mirrors: [Mirror]) {
+  require links.has(a), links.has(b), links.has(c)
+  require a.to == b.from, b.to == c.from, c.to == a.from
+  require a.from != b.from, b.from != c.from, c.from != a.from
+  claim not is_forest(links, mirrors)
+
+  duplicates_are_copies(a, mirrors)
+}
+
 spec fn is_declared_mirror(a: Link, b: Link, mirrors: [Mirror]) -> Bool {
   a.from == b.to and a.to == b.from and any mirror in mirrors {
     (mirror.relation == a.relation and mirror.inverse == b.relation)
