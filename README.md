@@ -70,7 +70,7 @@ or dates. A million links take about half a second.
 ## What's proved
 These hold for every call that returns, given the claims of Stet's own libraries.
 - No call panics, unless it runs out of memory or is given more than `max_mirrors` mirrors.
-- The parts together are exactly the links that you passed in.
+- The parts together are exactly the links that you passed in, and each keeps their order.
 - When links are hidden:
   - No test link has a duplicate or a mirror in training, even by a chain of mirrors.
   - Members who were connected, in either direction, are still connected in training.
@@ -89,4 +89,4 @@ These hold for every call that returns, given the claims of Stet's own libraries
 - The choices are fair: duplicates don't change a link's chance of being in the forest, a small
   target doesn't favor links on short cycles, and a member with many links is hidden no more often
   than another.
-- A seed repeats its split, and `hide_links` keeps the links' order.
+- A seed repeats its split.

@@ -40,9 +40,11 @@ pub fn hide_links(
   target: Size,
   edit rng: random.Rng,
   minimum: Minimum = Minimum {},
-) -> LinkSplit {
+) -> LinkSplit uses nothing {
   require mirrors.size <= max_mirrors
   claim is_permutation(result.train + result.test, links)
+  claim result.test == links.filter(link => result.test.has(link))
+  claim result.train == links.filter(link => not result.test.has(link))
   claim result.test.size + result.shortfall == target
   claim every hidden in result.test {
     every seen in result.train { not are_copies(hidden, seen, mirrors) }
@@ -68,6 +70,7 @@ pub fn hide_links(
   is_hidden = choose_hidden(network, order, is_protected, minimums, target)
 
   (train, test) = share_out(links, network, is_hidden)
+  proof parts_are_in_order(links, mirrors, network, is_hidden, test, links.size)
   proof training_has_kept_degrees(links, mirrors, network, is_hidden)
   shortfall = target - test.size
   prove shortfall >= 0  // So the claim about the shortfall doesn't rest on a guard.

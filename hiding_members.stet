@@ -28,7 +28,7 @@ pub spec fn MemberSplit.is_split_of(self, links: [Link]) -> Bool {
 
 // Hides `target` random members with all their links, or every member if there are fewer. What's
 // left may be disconnected, and no minimum is kept.
-pub fn hide_members(links: [Link], target: Size, edit rng: random.Rng) -> MemberSplit {
+pub fn hide_members(links: [Link], target: Size, edit rng: random.Rng) -> MemberSplit uses nothing {
   claim result.is_split_of(links)
   claim is_permutation(result.train + result.one_new + result.both_new, links)
   claim result.newcomers.size + result.shortfall == target
@@ -52,7 +52,7 @@ pub fn hide_members(links: [Link], target: Size, edit rng: random.Rng) -> Member
 
 // Hides the members that you name, such as those who joined after some date. A name that's in no
 // link can't be hidden, and counts toward the shortfall.
-pub fn hide_named_members(links: [Link], names: Set<Text>) -> MemberSplit {
+pub fn hide_named_members(links: [Link], names: Set<Text>) -> MemberSplit uses nothing {
   claim result.is_split_of(links)
   claim is_permutation(result.train + result.one_new + result.both_new, links)
   claim result.newcomers.size + result.shortfall == names.size

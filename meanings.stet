@@ -35,6 +35,7 @@ pub fn meanings_of(links: [Link], mirrors: [Mirror]) -> List<Meaning> {
   // Relation number r is reading 2r when it's read forward, and 2r + 1 when it's read backward.
   var relations = Map<Text, ()>(), readings = graph.UnionFind.new()
   for at, mirror in mirrors {
+    invariant relations.size <= 2 * at  // So each reading fits in the UnionFind.
     invariant every done in mirrors[..at] { is_joined(done, relations, readings) }
     invariant is_justified(readings, relations.keys(), mirrors)
 

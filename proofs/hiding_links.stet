@@ -34,6 +34,30 @@ spec fn part_of(
   if is_gone(edge, is_hidden) == is_test { earlier + [link] } else { earlier }
 }
 
+// Equal links share a part, so a link's value is enough to tell which part it's in.
+proof fn parts_are_in_order(
+  links: [Link],
+  mirrors: [Mirror],
+  network: Network,
+  is_hidden: [Bool],
+  test: [Link],
+  size: Int,
+) {
+  require network.groups_copies_in(links, mirrors), 0 <= size <= links.size
+  require test == part_of(links, network.edges, is_hidden, true, links.size)
+  claim part_of(links, network.edges, is_hidden, true, size)
+    == links[..size].filter(link => test.has(link))
+  claim part_of(links, network.edges, is_hidden, false, size)
+    == links[..size].filter(link => not test.has(link))
+  decreases size
+
+  if size == 0 { return }
+  at = size - 1
+  parts_are_in_order(links, mirrors, network, is_hidden, test, at)
+  duplicates_are_copies(links[at], mirrors)
+  prove test.has(links[at]) == is_gone(network.edges[at], is_hidden)
+}
+
 proof fn hiding_adds_its_group(edges: [Edge], is_hidden: [Bool], at: Int) {
   require 0 <= at < is_hidden.size
   claim hidden_count(edges, is_hidden.with_item_at(at, true))
