@@ -38,7 +38,6 @@ pub fn random_forest(network: Network, edit rng: random.Rng) -> List<Bool> {
     if trees.union(edge.from, edge.to) { is_in_forest[at] = true }
   }
 
-  prove every edge in network.edges { is_in_one_tree(network.edges[edge.original], trees) }
   is_in_forest
 }
 

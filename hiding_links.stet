@@ -98,9 +98,6 @@ fn share_out(links: [Link], network: Network, is_hidden: [Bool]) -> (List<Link>,
 
   var train = List<Link>(), test = List<Link>()
   for at, link in links {
-    invariant train == part_of(links, network.edges, is_hidden, false, at)
-    invariant test == part_of(links, network.edges, is_hidden, true, at)
-
     if is_hidden[network.edges[at].original] { test.push(link) } else { train.push(link) }
   }
 

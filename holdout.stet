@@ -13,13 +13,10 @@ must terminate
 part hiding_links, hiding_members, proofs/hiding_links
 
 import random
-import ./forest { has_no_cycle, is_only_exit, random_forest, spans }
+import ./forest { has_no_cycle, random_forest, spans }
 import ./link as declared
 import ./network { Edge, Network, is_original_at }
-import ./terms {
-  appears_in, are_copies, crosses_alone, degree_of, duplicates_are_copies, is_cut_off, is_forest,
-  new_ends, touches,
-}
+import ./terms { appears_in, are_copies, degree_of, is_cut_off, is_forest, new_ends, touches }
 
 pub type Link = declared.Link
 pub type Mirror = declared.Mirror

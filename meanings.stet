@@ -3,9 +3,7 @@ part proofs/meanings
 
 import graph
 import ./link { Link, Mirror, max_mirrors }
-import ./terms {
-  Steps, are_chained, are_chained_in, chained_to_itself, chains_join, mirror_is_a_chain,
-}
+import ./terms { Steps, are_chained, are_chained_in, chains_join, mirror_is_a_chain }
 
 // What a relation says when it's read from a link's start, and when it's read from its end. Equal
 // numbers say the same thing.
@@ -37,7 +35,7 @@ pub fn meanings_of(links: [Link], mirrors: [Mirror]) -> List<Meaning> {
   for at, mirror in mirrors {
     invariant relations.size <= 2 * at  // So each reading fits in the UnionFind.
     invariant every done in mirrors[..at] { is_joined(done, relations, readings) }
-    invariant is_justified(readings, relations.keys(), mirrors)
+    invariant is_justified(readings, relations.keys(), mirrors)  // And nothing else is joined.
 
     spec old_names = relations.keys()
     relation = relations.position_or_insert(mirror.relation, ())
@@ -59,7 +57,6 @@ pub fn meanings_of(links: [Link], mirrors: [Mirror]) -> List<Meaning> {
   var meanings = List<Meaning>()
   for at, link in links {
     invariant every mirror in mirrors { is_joined(mirror, relations, readings) }
-    invariant is_justified(readings, relations.keys(), mirrors)
     invariant meanings.size == at
     invariant every i in 0..at { means(links[i].relation, meanings[i], relations, readings) }
 

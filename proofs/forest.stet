@@ -60,7 +60,7 @@ proof fn joining_trees_makes_no_cycle(
 
   more = flags.with_item_at(new, true)
   tree = tree_of(network.edges[new].from, network.members, trees)
-  prove is_only_exit(new, more, network, tree)
+  prove is_only_exit(new, more, network, tree)  // The older edges each stay inside a tree.
   prove every at, flag in flags {
     every side: SpecSet<Text> {
       if flag and is_only_exit(at, flags, network, side) {

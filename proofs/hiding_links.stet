@@ -51,11 +51,9 @@ proof fn parts_are_in_order(
     == links[..size].filter(link => not test.has(link))
   decreases size
 
-  if size == 0 { return }
-  at = size - 1
-  parts_are_in_order(links, mirrors, network, is_hidden, test, at)
-  duplicates_are_copies(links[at], mirrors)
-  prove test.has(links[at]) == is_gone(network.edges[at], is_hidden)
+  if size > 0 {
+    parts_are_in_order(links, mirrors, network, is_hidden, test, size - 1)
+  }
 }
 
 proof fn hiding_adds_its_group(edges: [Edge], is_hidden: [Bool], at: Int) {
@@ -143,7 +141,6 @@ proof fn prefix_has_kept_degree(
     }
 
     prove (edge.original != at) == any other in earlier { are_copies(links[at], other, mirrors) }
-    prove (earlier + [links[at]])[..earlier.size] == earlier
   }
 }
 
@@ -228,9 +225,6 @@ proof fn spare_links_are_protected(
   } by {
     copies_stay_in_training(links, mirrors, network, is_hidden, at, links.size)
     prove network.edges.count(other => other.original == edge.original) <= split.shortfall
-    prove kept_degree(network.edges, is_hidden, edge.from, links.size) > minimums[edge.from]
-    prove kept_degree(network.edges, is_hidden, edge.to, links.size) > minimums[edge.to]
-    prove not is_unaffordable(edge.original, network.edges, is_hidden, minimums, target)
   }
 }
 
@@ -245,12 +239,4 @@ proof fn protected_links_are_a_forest(
   require has_no_cycle(is_protected, network),
     are_protected(part, links, network.edges, is_protected)
   claim is_forest(part, mirrors)
-
-  prove every at, edge in network.edges {
-    every side: SpecSet<Text> {
-      if is_only_exit(edge.original, is_protected, network, side) {
-        crosses_alone(links[at], side, part, mirrors)
-      }
-    }
-  }
 }

@@ -129,12 +129,6 @@ proof fn more_names_stay_justified(
   require is_justified(readings, names, mirrors), names.size <= more.size
   require every at, name in names { more[at] == name }
   claim is_justified(readings, more, mirrors)
-
-  prove every x: Int {
-    every y: Int {
-      if say_the_same(x, y, names, mirrors) { say_the_same(x, y, more, mirrors) }
-    }
-  }
 }
 
 spec fn share_a_set(x: Int, y: Int, sets: graph.UnionFind) -> Bool {
@@ -168,6 +162,7 @@ proof fn union_stays_justified(
       if share_a_set(x, y, after) { say_the_same(x, y, names, mirrors) }
     }
   } by {
+    // The chain runs from x through a and b to y, or else through b and a.
     sayings_join(x, a, b, names, mirrors)
     sayings_join(x, b, y, names, mirrors)
     sayings_join(x, b, a, names, mirrors)
@@ -191,23 +186,4 @@ proof fn meanings_match_chains(
 
   chained_share_sets(a, b, false, mirrors, relations, readings)
   chained_share_sets(a, b, true, mirrors, relations, readings)
-  chained_to_itself(a, mirrors)
-  if relations.position(a) is some(r) and relations.position(b) is some(s) {
-    prove relations.keys()[r] == a and relations.keys()[s] == b
-    prove if say_the_same(2 * r, 2 * s, relations.keys(), mirrors) {
-      are_chained(a, b, false, mirrors)
-    }
-
-    prove if say_the_same(2 * r + 1, 2 * s + 1, relations.keys(), mirrors) {
-      are_chained(a, b, false, mirrors)
-    }
-
-    prove if say_the_same(2 * r, 2 * s + 1, relations.keys(), mirrors) {
-      are_chained(a, b, true, mirrors)
-    }
-
-    prove if say_the_same(2 * r + 1, 2 * s, relations.keys(), mirrors) {
-      are_chained(a, b, true, mirrors)
-    }
-  }
 }

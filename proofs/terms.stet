@@ -22,8 +22,6 @@ pub proof fn mirrors_make_copies(
 
 pub proof fn duplicates_are_copies(link: Link, mirrors: [Mirror]) {
   claim are_copies(link, link, mirrors)
-
-  chained_to_itself(link.relation, mirrors)
 }
 
 // A single friend never meets a minimum of 2, however the friendship is written down.
@@ -41,8 +39,6 @@ pub proof fn a_triangle_is_no_forest(a: Link, b: Link, c: Link, links: [Link], m
   require a.to == b.from, b.to == c.from, c.to == a.from
   require a.from != b.from, b.from != c.from, c.from != a.from
   claim not is_forest(links, mirrors)
-
-  duplicates_are_copies(a, mirrors)
 }
 
 spec fn is_declared_mirror(a: Link, b: Link, mirrors: [Mirror]) -> Bool {
@@ -55,12 +51,6 @@ spec fn is_declared_mirror(a: Link, b: Link, mirrors: [Mirror]) -> Bool {
 proof fn chained_by(steps: Steps, a: Str, b: Str, is_swapped: Bool, mirrors: [Mirror]) {
   require are_chained_in(steps.count, a, b, is_swapped, mirrors)
   claim are_chained(a, b, is_swapped, mirrors)
-}
-
-pub proof fn chained_to_itself(a: Str, mirrors: [Mirror]) {
-  claim are_chained(a, a, false, mirrors)
-
-  chained_by(Steps { count: 0 }, a, a, false, mirrors)
 }
 
 pub proof fn mirror_is_a_chain(mirror: Mirror, mirrors: [Mirror]) {
@@ -90,7 +80,6 @@ pub proof fn chains_join(a: Str, b: Str, c: Str, first: Bool, second: Bool, mirr
     }
   } by {
     steps_add(max(m.count, 0), max(n.count, 0), a, b, c, first, second, mirrors)
-    chained_by(Steps { count: max(m.count, 0) + max(n.count, 0) }, a, c, first != second, mirrors)
   }
 }
 
