@@ -68,25 +68,35 @@ links always share a part, so `Set.of(split.test).has(link)` sorts your own rows
 or dates. A million links take about half a second.
 
 ## What's proved
-These hold for every call that returns, given the claims of Stet's own libraries.
-- No call panics, unless it runs out of memory or is given more than `max_mirrors` mirrors.
+These hold for every input, given the claims of Stet's own libraries. terms.stet defines the words
+that the claims use. A link's *copies* are its duplicates and mirrors, even by a chain of mirrors.
+- Every call ends without a panic, unless it runs out of room: of memory, or of a Map's 2^32 - 1
+  entries. It reads nothing but its arguments.
 - The parts together are exactly the links that you passed in, and each keeps their order.
 - When links are hidden:
-  - No test link has a duplicate or a mirror in training, even by a chain of mirrors.
+  - No test link has a copy in training.
   - Members who were connected, in either direction, are still connected in training.
   - A member who loses a link has at least their minimum of links in `train`, counting a link and
     all its copies as one.
   - The size of `test` and the shortfall add up to the target, which is never passed.
-  - It falls short only if each link that's left has too many copies to fit, is needed for a minimum,
-    or belongs to one set of links that has no cycle.
+  - It falls short only when nothing but a forest is left to spare. Set aside the training links
+    that have too many copies to fit in the shortfall, and those with an end that has no more than
+    its minimum, and the rest form no cycle. That doesn't make the shortfall the least possible,
+    since other random numbers may do better.
 - When members are hidden:
   - No newcomer appears in training, each link's part is set by how many of its ends are new, and
     `stranded` is exact.
   - The newcomers and the shortfall add up to what you asked for. A random split falls short only if
     everyone is hidden, and a named one hides just the names that are in some link.
 
+## What's checked at run time
+`hide_links` panics if it's given more than `max_mirrors` mirrors.
+
 ## What's only tested
 - The choices are fair: duplicates don't change a link's chance of being in the forest, a small
   target doesn't favor links on short cycles, and a member with many links is hidden no more often
   than another.
-- A seed repeats its split.
+- A seed repeats its split, and the usual minimum is 1.
+- `Link(…)`, `Mirror(…)` and `Mirror.symmetric` keep names as you give them, even empty ones. The
+  proofs start from the links and mirrors that those make, and compare names byte for byte.
+- Adding the package warns of no unproved guard, and the example above prints what it shows.

@@ -98,6 +98,13 @@ test "a member's own minimum takes the place of the usual one" {
   expect split.test.size > 0 and not model.members_of(split.test).has("m0")
 }
 
+test "with minimums, one forest can fall short where another doesn't" {
+  // Only the link between m1 and m2 can go, and only if the forest leaves it out.
+  minimum = Minimum { by_member: Map.of_pairs([("m0", 2)]) }
+  shortfalls = List.filled_by(30, seed => split_of(model.clique(3), [], 1, seed, minimum).shortfall)
+  expect shortfalls.has(0) and shortfalls.has(1)
+}
+
 test "a member who only links to themselves stays in training, unless the minimum is 0" {
   links = [Link("ann", "likes", "ann"), Link("ann", "helps", "ann")]
   expect split_of(links, [], 2, 1).train.size == 1
