@@ -14,7 +14,8 @@
 2. No duplicate or mirror of a test link is left in training.
 3. When only links are hidden, members who were connected are still connected in training.
 4. When only links are hidden, nobody who loses a link is left with fewer than their minimum.
-5. I never get more than my target, and I'm told exactly how far short the split fell.
+5. I never get more than my target, and I'm told exactly how far short the split fell. It falls
+   short only when nothing else is eligible and fits.
 6. A hidden member appears nowhere in training, and each of their links is sorted by whether one
    end or both are new.
 7. The same input and the same random numbers give the same split.
