@@ -30,6 +30,18 @@ test "a member with many links is hidden no more often than the others" {
   for member in model.members_of(star) { expect 330 <= times_hidden[member] <= 470 }
 }
 
+test "repeated splits from one generator hide each pair of members equally often" {
+  links = model.clique(5)
+  var rng = random.new(7), times_hidden = Map<List<Text>, Int>()
+  for _ in 0..2_000 {
+    times_hidden.increment(holdout.hide_members(links, 2, edit rng).newcomers.keys().sorted())
+  }
+
+  // There are ten pairs, so that's 200 times each, give or take 13.
+  expect times_hidden.size == 10
+  for _, times in times_hidden { expect 145 <= times <= 255 }
+}
+
 test "a split of any network keeps the rules" (
   drawn: List<model.DrawnLink>,
   declared: List<model.DrawnMirror>,
