@@ -1,5 +1,6 @@
 // Small generated networks, and slow, plain versions of the spec's words to check splits against.
 // Nothing here calls the package's logic.
+import random
 import ./link { Link, Mirror }
 
 // With so few names, generated links often share ends, repeat and mirror each other.
@@ -90,4 +91,34 @@ pub fn expect_shared_out(links: [Link], mirrors: [Mirror], parts: [List<Link>]) 
 
 pub fn degree(member: Str, links: [Link], mirrors: [Mirror]) -> Int {
   distinct(links.filter(link => link.from == member or link.to == member), mirrors).size
+}
+
+fn shuffled_distinct(links: [Link], mirrors: [Mirror], edit rng: random.Rng) -> List<Link> {
+  var order = distinct(links, mirrors)
+  rng.shuffle(edit order)
+  order
+}
+
+// What's left after protecting a random spanning forest, and hiding eligible links up to a target.
+pub fn training_links(
+  links: [Link],
+  mirrors: [Mirror],
+  target: Size,
+  minimum: Size,
+  edit rng: random.Rng,
+) -> List<Link> {
+  var forest = List<Link>()
+  for link in shuffled_distinct(links, mirrors, edit rng) {
+    if not reached(link.from, forest).has(link.to) { forest.push(link) }
+  }
+
+  var train = copy links
+  for link in shuffled_distinct(links, mirrors, edit rng) {
+    copies = spellings(link, mirrors)
+    rest = train.filter(other => not copies.has(other))
+    keeps_minimums = [link.from, link.to].all(end => degree(end, rest, mirrors) >= minimum)
+    if not forest.has(link) and keeps_minimums and links.size - rest.size <= target { train = rest }
+  }
+
+  train
 }

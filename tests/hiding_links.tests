@@ -86,6 +86,14 @@ test "a small target doesn't favor links on short cycles" {
   expect 435 <= picks.count(relation => relation == "rings") <= 565
 }
 
+test "a link with a mirror is tried as early as one without" {
+  // Each triangle can spare one side, and whichever is tried first leaves no room for the other.
+  links = friends() + model.clique(3)
+  mirrors = [Mirror.symmetric("friend of")]
+  picks = List.filled_by(1_000, seed => split_of(links, mirrors, 2, seed).test[0].relation)
+  expect 435 <= picks.count(relation => relation == "friend of") <= 565
+}
+
 test "duplicates and mirrors don't count toward a minimum" {
   links = friends() + friends()
   split = split_of(links, [Mirror.symmetric("friend of")], 12, each(0..10), Minimum { links: 2 })
@@ -163,4 +171,20 @@ test "it only falls short when each link that's left is needed or too big" (
   })
 
   for at, link in left { expect not model.reached(link.from, left[..at]).has(link.to) }
+}
+
+// The claims allow any choice of links that keeps the rules, however biased it is.
+test "only two plain shuffles decide which links are hidden" (
+  drawn: List<model.DrawnLink>,
+  declared: List<model.DrawnMirror>,
+  usual: Few,
+  seed: Int,
+) {
+  links = model.links_from(drawn)
+  mirrors = model.mirrors_from(declared.first_items(3))
+  target = links.size / each(1, 4)  // The order matters most when only some links can go.
+  var rng = random.new(seed), model_rng = random.new(seed)
+  split = holdout.hide_links(links, mirrors, target, edit rng, Minimum { links: usual })
+  expect split.train == model.training_links(links, mirrors, target, usual, edit model_rng)
+  expect rng.next() == model_rng.next()  // So the caller's next split reuses no numbers.
 }
