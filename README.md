@@ -75,7 +75,8 @@ that the claims use. A link's *copies* are its duplicates and mirrors, even by a
 - The parts together are exactly the links that you passed in, and each keeps their order.
 - When links are hidden:
   - No test link has a copy in training.
-  - Members who were connected, in either direction, are still connected in training.
+  - Members who were connected, in either direction, are still connected in training. So anyone who
+    had a link to someone else still appears there, whatever their minimum.
   - A member who loses a link has at least their minimum of links in `train`, counting a link and
     all its copies as one.
   - The size of `test` and the shortfall add up to the target, which is never passed.

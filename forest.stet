@@ -13,14 +13,14 @@ pub fn random_forest(network: Network, edit rng: random.Rng) -> List<Bool> {
     if result[at] { edge.original == at }
   }
 
-  claim every group: Set<Text> { spans(result, network, group) }
+  claim every group: SpecSet<Text> { spans(result, network, group) }
   claim has_no_cycle(result, network)
 
   var trees = graph.UnionFind.new(), is_in_forest = List.filled(network.edges.size, false)
   order = network.shuffled_originals(edit rng)
   for step, at in order {
     invariant every done in order[..step] { is_in_one_tree(network.edges[done], trees) }
-    invariant every group: Set<Text> {
+    invariant every group: SpecSet<Text> {
       if not leaves(is_in_forest, network, group) { has_whole_trees(group, network.members, trees) }
     }
 
@@ -42,18 +42,18 @@ pub fn random_forest(network: Network, edit rng: random.Rng) -> List<Bool> {
 }
 
 // Whether a flagged edge leads out of the group, if any edge does.
-pub spec fn spans(flags: [Bool], network: Network, group: Set<Text>) -> Bool {
+pub spec fn spans(flags: [Bool], network: Network, group: SpecSet<Text>) -> Bool {
   leaves(flags, network, group)
     or every edge in network.edges { not crosses(edge, network.members, group) }
 }
 
-spec fn leaves(flags: [Bool], network: Network, group: Set<Text>) -> Bool {
+spec fn leaves(flags: [Bool], network: Network, group: SpecSet<Text>) -> Bool {
   any at, edge in network.edges {
     flags.get(at) == true and crosses(edge, network.members, group)
   }
 }
 
-spec fn crosses(edge: Edge, members: [Text], group: Set<Text>) -> Bool {
+spec fn crosses(edge: Edge, members: [Text], group: SpecSet<Text>) -> Bool {
   members.get(edge.from) is some(from)
     and members.get(edge.to) is some(to)
     and group.has(from) != group.has(to)

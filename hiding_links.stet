@@ -50,10 +50,17 @@ pub fn hide_links(
     every seen in result.train { not are_copies(hidden, seen, mirrors) }
   }
 
-  claim every group: Set<Text> { is_cut_off(group, result.train) == is_cut_off(group, links) }
+  claim every group: SpecSet<Text> { is_cut_off(group, result.train) == is_cut_off(group, links) }
   claim every member: Text {
     if appears_in(result.test, member) {
       degree_of(member, result.train, mirrors) >= minimum.for_member(member)
+    }
+  }
+
+  // Whatever the minimum, nobody who had a link to someone else vanishes from training.
+  claim every link in links {
+    if link.from != link.to {
+      appears_in(result.train, link.from) and appears_in(result.train, link.to)
     }
   }
 
@@ -72,6 +79,7 @@ pub fn hide_links(
   (train, test) = share_out(links, network, is_hidden)
   proof parts_are_in_order(links, mirrors, network, is_hidden, test, links.size)
   proof training_has_kept_degrees(links, mirrors, network, is_hidden)
+  proof connected_members_appear(links, train)
   shortfall = target - test.size
   prove shortfall >= 0  // So the claim about the shortfall doesn't rest on a guard.
   split = LinkSplit { train, test, shortfall }

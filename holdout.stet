@@ -16,7 +16,10 @@ import random
 import ./forest { has_no_cycle, random_forest, spans }
 import ./link as declared
 import ./network { Edge, Network, is_original_at }
-import ./terms { appears_in, are_copies, degree_of, is_cut_off, is_forest, new_ends, touches }
+import ./terms {
+  appears_in, are_copies, connected_members_appear, degree_of, is_cut_off, is_forest, new_ends,
+  touches,
+}
 
 pub type Link = declared.Link
 pub type Mirror = declared.Mirror

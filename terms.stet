@@ -57,7 +57,7 @@ pub spec fn degree_of(member: Str, links: [Link], mirrors: [Mirror]) -> Int {
 
 // Whether no link leads from a member of `group` to anyone outside it. Two members are connected
 // exactly when no such group has one of them without the other.
-pub spec fn is_cut_off(group: Set<Text>, links: [Link]) -> Bool {
+pub spec fn is_cut_off(group: SpecSet<Text>, links: [Link]) -> Bool {
   every link in links { group.has(link.from) == group.has(link.to) }
 }
 

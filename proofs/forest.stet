@@ -5,7 +5,7 @@ spec fn is_in_one_tree(edge: Edge, trees: graph.UnionFind) -> Bool {
   trees.smallest_in_set(edge.from) == trees.smallest_in_set(edge.to)
 }
 
-spec fn has_whole_trees(group: Set<Text>, members: [Text], trees: graph.UnionFind) -> Bool {
+spec fn has_whole_trees(group: SpecSet<Text>, members: [Text], trees: graph.UnionFind) -> Bool {
   every a in 0..members.size {
     every b in 0..members.size {
       trees.smallest_in_set(a) != trees.smallest_in_set(b)

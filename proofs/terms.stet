@@ -41,6 +41,19 @@ pub proof fn a_triangle_is_no_forest(a: Link, b: Link, c: Link, links: [Link], m
   claim not is_forest(links, mirrors)
 }
 
+// A member whom training never sees would be a group that's cut off there.
+pub proof fn connected_members_appear(links: [Link], train: [Link]) {
+  require every group: SpecSet<Text> { is_cut_off(group, train) == is_cut_off(group, links) }
+  claim every link in links {
+    if link.from != link.to { appears_in(train, link.from) and appears_in(train, link.to) }
+  } by {
+    prove if link.from != link.to { not is_cut_off(SpecSet.of([link.from]), links) }
+    prove if link.from != link.to { not is_cut_off(SpecSet.of([link.to]), links) }
+    prove if link.from != link.to { not is_cut_off(SpecSet.of([link.from]), train) }
+    prove if link.from != link.to { not is_cut_off(SpecSet.of([link.to]), train) }
+  }
+}
+
 spec fn is_declared_mirror(a: Link, b: Link, mirrors: [Mirror]) -> Bool {
   a.from == b.to and a.to == b.from and any mirror in mirrors {
     (mirror.relation == a.relation and mirror.inverse == b.relation)
