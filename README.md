@@ -72,6 +72,8 @@ These hold for every input, given the claims of Stet's own libraries. terms.stet
 that the claims use. A link's *copies* are its duplicates and mirrors, even by a chain of mirrors.
 - Every call ends without a panic, unless it runs out of room: of memory, or of a Map's 2^32 - 1
   entries. It reads nothing but its arguments.
+- `Link(…)`, `Mirror(…)` and `Mirror.symmetric` keep names as you give them, even empty ones, and
+  names are compared byte for byte.
 - The parts together are exactly the links that you passed in, and each keeps their order.
 - When links are hidden:
   - No test link has a copy in training.
@@ -98,6 +100,4 @@ that the claims use. A link's *copies* are its duplicates and mirrors, even by a
   target doesn't favor links on short cycles, and a member with many links is hidden no more often
   than another.
 - A seed repeats its split, and the usual minimum is 1.
-- `Link(…)`, `Mirror(…)` and `Mirror.symmetric` keep names as you give them, even empty ones. The
-  proofs start from the links and mirrors that those make, and compare names byte for byte.
 - Adding the package warns of no unproved guard, and the example above prints what it shows.
