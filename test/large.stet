@@ -1,5 +1,5 @@
 // Splits a large network, and checks the counts. An argument sets how many links it has.
-import holdout { Link, Minimum, Mirror }
+import holdout { Link, MemberSplit, Minimum, Mirror }
 import random
 
 // A ring, so that everyone is connected, and then random links that favor a few hubs. Each link is
@@ -35,4 +35,15 @@ fn main() {
   if cold.train.size + cold.one_new.size + cold.both_new.size != links.size {
     panic("links were lost")
   }
+
+  names = Set.of(cold.newcomers.keys() + List.filled_by(members, n => "nobody {n}"))
+  if holdout.hide_named_members(links, names) != MemberSplit { ..cold, shortfall: members } {
+    panic("naming the newcomers gave another split")
+  }
+
+  // Each mirror swaps the ends, so the even relations say one thing and the odd ones another.
+  chain = List.filled_by(size, n => Mirror("r{n}", "r{n + 1}"))
+  parallel = List.filled_by(size, n => Link("ann", "r{n}", "bo"))
+  halves = holdout.hide_links(parallel, chain, size, edit rng)
+  if (halves.test.size - halves.train.size).abs() > 1 { panic("a chain of mirrors was misread") }
 }

@@ -49,6 +49,9 @@ test "links that only a chain of mirrors makes copies are hidden together" {
   expect hidden.size == 2 and hidden.has(copies) and hidden.has([other])
 }
 
+// The claims hold for any limit, so this keeps the one that the README promises.
+expect holdout.max_mirrors == 1_073_741_824
+
 test "a link isn't hidden if its mirror would pass the target" {
   split = split_of(friends(), [Mirror.symmetric("friend of")], 1, each(0..10))
   expect split.train == friends() and split.shortfall == 1
