@@ -49,8 +49,6 @@ pub proof fn connected_members_appear(links: [Link], train: [Link]) {
   } by {
     prove if link.from != link.to { not is_cut_off(SpecSet.of([link.from]), links) }
     prove if link.from != link.to { not is_cut_off(SpecSet.of([link.to]), links) }
-    prove if link.from != link.to { not is_cut_off(SpecSet.of([link.from]), train) }
-    prove if link.from != link.to { not is_cut_off(SpecSet.of([link.to]), train) }
   }
 }
 
