@@ -43,12 +43,16 @@ which scores a tiny recommender.
 `hide_links(links, mirrors, target, edit rng, minimum)` returns `train`, `test` and `shortfall`.
 - `Mirror("parent of", "child of")` says that "a parent of b" and "b child of a" are one fact.
   Declare `Mirror.symmetric` for a relation without a direction, or its reverse can stay in training.
-  You can declare up to `max_mirrors`, which is 2^30.
-- `target` counts links as you listed them, with their duplicates and mirrors.
+  So can a mirror whose relation you misspell, since a name that no link has is accepted. You can
+  declare up to `max_mirrors`, which is 2^30.
+- `target` counts links as you listed them, with their duplicates and mirrors. A link whose copies
+  would fill much of the target is hidden less often than others, and never if they'd pass it.
 - `minimum` is how many links each member keeps, not counting duplicates and mirrors. It's 1 unless
   you pass one, such as `holdout.Minimum { links: 2, by_member: Map.of_pairs([("ann", 5)]) }`.
-- Check `shortfall`. Links are tried once each, in a random order, so if it comes from minimums or
-  from links with many copies, other random numbers may get closer.
+- Check `shortfall`. It doesn't mean that no split could reach the target. The forest is chosen
+  first, without regard to minimums or copies, and the other links are tried once each. With a
+  minimum above 1, the forest can hold many links that could have gone, and on a large network other
+  random numbers help only a little.
 
 ## Hiding members
 `hide_members(links, target, edit rng)` picks members at random, and
@@ -63,9 +67,11 @@ disconnected, and no minimum is kept.
 | `stranded` | The others whose links all lead to newcomers, so training never sees them either |
 | `shortfall` | How many of the members that you asked for weren't there to hide |
 
+A link in `one_new` may lead to a stranded member, and then training has seen neither of its ends.
+
 To hide both, or to make a validation set, call `hide_links` on an earlier split's `train`. Equal
 links always share a part, so `Set.of(split.test).has(link)` sorts your own rows, with their weights
-or dates. A million links take about half a second.
+or dates. A million links take about half a second, or a second if few of them share members.
 
 ## What's proved
 These hold for every input, given the claims of Stet's own libraries. terms.stet defines the words
@@ -85,7 +91,7 @@ that the claims use. A link's *copies* are its duplicates and mirrors, even by a
   - It falls short only when nothing but a forest is left to spare. Set aside the training links
     that have too many copies to fit in the shortfall, and those with an end that has no more than
     its minimum, and the rest form no cycle. That doesn't make the shortfall the least possible,
-    since other random numbers may do better.
+    since another forest or order may do better.
 - When members are hidden:
   - No newcomer appears in training, each link's part is set by how many of its ends are new, and
     `stranded` is exact.
@@ -96,8 +102,12 @@ that the claims use. A link's *copies* are its duplicates and mirrors, even by a
 `hide_links` panics if it's given more than `max_mirrors` mirrors.
 
 ## What's only tested
-- The choices are fair: duplicates don't change a link's chance of being in the forest, a small
-  target doesn't favor links on short cycles, and a member with many links is hidden no more often
-  than another.
-- A seed repeats its split, and the usual minimum is 1.
+- Which links are hidden. It matches a plain model that shuffles the distinct links once for the
+  forest, and again for the order to try them in. So copies change neither a link's chance of being
+  in the forest nor how early it's tried, and a small target doesn't favor links on short cycles.
+- Each member, and each pair of members, is hidden as often as another. A member's number of links
+  makes no difference.
+- A seed repeats its split, the next call with the same generator draws afresh, and the usual
+  minimum is 1.
+- Splits of a million links, and with a million mirrors, finish with the right counts.
 - Adding the package warns of no unproved guard, and the example above prints what it shows.
