@@ -19,6 +19,10 @@ pub data LinkSplit {
   train: List<Link>,
   test: List<Link>,
   shortfall: Size,  // How many fewer links `test` has than the target.
+
+  // The names in the mirrors that no link has as its relation, once each, in the order that the
+  // mirrors first give them. If one is a misspelling, training may hold the reverse of a test link.
+  unmatched_relations: List<Text> = [],
 }
 
 // The links in training that neither the target nor a minimum keeps there. Each would fit in the
@@ -81,16 +85,17 @@ pub fn hide_links(
   proof training_has_kept_degrees(links, mirrors, network, is_hidden)
   proof connected_members_appear(links, train)
   shortfall = target - test.size
-  prove shortfall >= 0  // So the claim about the shortfall doesn't rest on a guard.
-  split = LinkSplit { train, test, shortfall }
+  prove shortfall >= 0          // So the claim about the shortfall doesn't rest on a guard.
+  spec whole_network = network  // The report is about to be moved out of it.
+  split = LinkSplit { train, test, shortfall, unmatched_relations: network.unmatched_relations }
   proof spare_links_are_protected(
-    split, links, mirrors, minimum, network, is_hidden, is_protected, minimums, target,
+    split, links, mirrors, minimum, whole_network, is_hidden, is_protected, minimums, target,
   )
   proof protected_links_are_a_forest(
     split.spare_links(mirrors, minimum),
     links,
     mirrors,
-    network,
+    whole_network,
     is_protected,
   )
   split

@@ -19,27 +19,28 @@ pub spec fn match_chains(a: Str, b: Str, of_a: Meaning, of_b: Meaning, mirrors: 
     and (of_a.backward == of_b.forward) == are_opposite
 }
 
-// Returns the meaning of each link's relation. Mirrors chain, so two mirrors of one relation mean
-// the same as each other, even if no link has that relation.
-pub fn meanings_of(links: [Link], mirrors: [Mirror]) -> List<Meaning> {
+// Returns the meaning of each link's relation, and the relations that only mirrors name. Mirrors
+// chain, so two mirrors of one relation mean the same as each other, even if no link has it.
+pub fn meanings_of(links: [Link], mirrors: [Mirror]) -> (List<Meaning>, List<Text>) {
   require mirrors.size <= max_mirrors
-  claim result.size == links.size
+  claim result.0.size == links.size
   claim every i, a in links {
     every j, b in links {
-      match_chains(a.relation, b.relation, result[i], result[j], mirrors)
+      match_chains(a.relation, b.relation, result.0[i], result.0[j], mirrors)
     }
   }
 
   // Relation number r is reading 2r when it's read forward, and 2r + 1 when it's read backward.
-  var relations = Map<Text, ()>(), readings = graph.UnionFind.new()
+  // Its flag is set once a link has it.
+  var relations = Map<Text, Bool>(), readings = graph.UnionFind.new()
   for at, mirror in mirrors {
     invariant relations.size <= 2 * at  // So each reading fits in the UnionFind.
     invariant every done in mirrors[..at] { is_joined(done, relations, readings) }
     invariant is_justified(readings, relations.keys(), mirrors)  // And nothing else is joined.
 
     spec old_names = relations.keys()
-    relation = relations.position_or_insert(mirror.relation, ())
-    inverse = relations.position_or_insert(mirror.inverse, ())
+    relation = relations.position_or_insert(mirror.relation, false)
+    inverse = relations.position_or_insert(mirror.inverse, false)
     spec names = relations.keys()
     proof more_names_stay_justified(readings, old_names, names, mirrors)
     proof mirror_is_a_chain(mirror, mirrors)
@@ -61,7 +62,8 @@ pub fn meanings_of(links: [Link], mirrors: [Mirror]) -> List<Meaning> {
     invariant every i in 0..at { means(links[i].relation, meanings[i], relations, readings) }
 
     spec old_names = relations.keys()
-    relation = relations.position_or_insert(link.relation, ())
+    relation = relations.position_or_insert(link.relation, false)
+    relations.value_at(relation) = true
     proof more_names_stay_justified(readings, old_names, relations.keys(), mirrors)
     forward = readings.find(2 * relation)
     backward = readings.find(2 * relation + 1)
@@ -84,5 +86,10 @@ pub fn meanings_of(links: [Link], mirrors: [Mirror]) -> List<Meaning> {
     )
   }
 
-  meanings
+  var unmatched = List<Text>()
+  for (name, is_matched) in take relations.into_list() {
+    if not is_matched { unmatched.push(name) }
+  }
+
+  (meanings, unmatched)
 }

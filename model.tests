@@ -17,6 +17,18 @@ pub fn mirrors_from(drawn: [DrawnMirror]) -> List<Mirror> {
   drawn.map(((relation, inverse)) => Mirror { relation: relation.name, inverse: inverse.name })
 }
 
+// Each name that a mirror gives and no link has as its relation, in the order first given.
+pub fn unmatched_relations(links: [Link], mirrors: [Mirror]) -> List<Text> {
+  var names = List<Text>()
+  for mirror in mirrors {
+    for name in [mirror.relation, mirror.inverse] {
+      if not links.any(link => link.relation == name) { _ = names.push_unique(name) }
+    }
+  }
+
+  names
+}
+
 // Every way to write what a link says: the link, its mirrors, their mirrors and so on.
 pub fn spellings(link: Link, mirrors: [Mirror]) -> List<Link> {
   var found: List<Link> = [link], next = 0

@@ -10,7 +10,11 @@ import ./terms { are_copies }
 pub data Edge { from: Size, to: Size, original: Size }
 
 // Members are in the order that they first appear in, and there's an edge for each link.
-pub type Network { pub readonly members: List<Text>, pub readonly edges: List<Edge> }
+pub type Network {
+  pub readonly members: List<Text>,
+  pub readonly edges: List<Edge>,
+  pub readonly unmatched_relations: List<Text>,  // Those that a mirror names and no link has.
+}
   claim @members.size <= 1 << 32  // So their numbers fit in a UnionFind.
   claim @members.all_distinct(member => member)
   claim every edge in @edges { edge.from < @members.size and edge.to < @members.size }
@@ -60,7 +64,7 @@ pub fn Network.new(links: [Link], mirrors: [Mirror]) -> Network {
   require mirrors.size <= max_mirrors
   claim result.is_numbering_of(links) and result.groups_copies_in(links, mirrors)
 
-  meanings = meanings_of(links, mirrors)
+  (meanings, unmatched_relations) = meanings_of(links, mirrors)
   var members = Map<Text, ()>(), originals = Map<Fact, Size>(), edges = List<Edge>()
   for at, link in links {
     invariant edges.size == at
@@ -82,7 +86,7 @@ pub fn Network.new(links: [Link], mirrors: [Mirror]) -> Network {
     edges.push(Edge { from, to, original })
   }
 
-  Network { members: members.keys(), edges }
+  Network { members: members.keys(), edges, unmatched_relations }
 }
 
 // Returns the positions of the originals in a random order. Copies are left out, so that a link's

@@ -66,6 +66,13 @@ test "mirrors don't chain through relations that only look alike" {
   expect split_of(links, [Mirror("wrote", one), Mirror(other, "author of")]).test.size == 1
 }
 
+test "a relation is reported unless a link has exactly that name" {
+  (one, other) = each_lookalike()
+  mirrors = [Mirror(one, other)]
+  expect split_of([Link("bo", one, "cy")], mirrors).unmatched_relations == [other]
+  expect split_of([], mirrors).unmatched_relations == [one, other]
+}
+
 test "a minimum applies only to the member that it names exactly" {
   (one, other) = each_lookalike()
   links = [Link(one, "likes", one), Link(other, "likes", other)]
