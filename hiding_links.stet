@@ -71,6 +71,17 @@ pub fn hide_links(
   // A split only falls short once its spare links are down to a forest.
   claim is_forest(result.spare_links(mirrors, minimum), mirrors)
 
+  claim result.unmatched_relations == unmatched_in(links, mirrors)
+
+  // No misspelled name goes untold, and there are no false alarms or repeats.
+  claim every name: Text {
+    result.unmatched_relations.has(name)
+      == (mirrors.any(mirror => mirror.relation == name or mirror.inverse == name)
+        and links.all(link => link.relation != name))
+  }
+
+  claim result.unmatched_relations.all_distinct(name => name)
+
   network = Network(links, mirrors)
   is_protected = random_forest(network, edit rng)
 

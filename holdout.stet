@@ -18,7 +18,7 @@ import ./link as declared
 import ./network { Edge, Network, is_original_at }
 import ./terms {
   appears_in, are_copies, connected_members_appear, degree_of, is_cut_off, is_forest, new_ends,
-  touches,
+  touches, unmatched_in,
 }
 
 pub type Link = declared.Link

@@ -3,7 +3,10 @@ part proofs/meanings
 
 import graph
 import ./link { Link, Mirror, max_mirrors }
-import ./terms { Steps, are_chained, are_chained_in, chains_join, mirror_is_a_chain }
+import ./terms {
+  Steps, are_chained, are_chained_in, chains_join, has_relation, mirror_is_a_chain, names_in,
+  unmatched_in,
+}
 
 // What a relation says when it's read from a link's start, and when it's read from its end. Equal
 // numbers say the same thing.
@@ -30,6 +33,8 @@ pub fn meanings_of(links: [Link], mirrors: [Mirror]) -> (List<Meaning>, List<Tex
     }
   }
 
+  claim result.1 == unmatched_in(links, mirrors)
+
   // Relation number r is reading 2r when it's read forward, and 2r + 1 when it's read backward.
   // Its flag is set once a link has it.
   var relations = Map<Text, Bool>(), readings = graph.UnionFind.new()
@@ -37,6 +42,8 @@ pub fn meanings_of(links: [Link], mirrors: [Mirror]) -> (List<Meaning>, List<Tex
     invariant relations.size <= 2 * at  // So each reading fits in the UnionFind.
     invariant every done in mirrors[..at] { is_joined(done, relations, readings) }
     invariant is_justified(readings, relations.keys(), mirrors)  // And nothing else is joined.
+    invariant relations.keys() == names_in(mirrors[..at])
+    invariant every _, is_matched in relations { not is_matched }
 
     spec old_names = relations.keys()
     relation = relations.position_or_insert(mirror.relation, false)
@@ -55,11 +62,15 @@ pub fn meanings_of(links: [Link], mirrors: [Mirror]) -> (List<Meaning>, List<Tex
     proof union_stays_justified(halfway, readings, 2 * relation + 1, 2 * inverse, names, mirrors)
   }
 
+  spec named = names_in(mirrors)
   var meanings = List<Meaning>()
   for at, link in links {
     invariant every mirror in mirrors { is_joined(mirror, relations, readings) }
     invariant meanings.size == at
     invariant every i in 0..at { means(links[i].relation, meanings[i], relations, readings) }
+    invariant every name, is_matched in relations { is_matched == has_relation(links[..at], name) }
+    invariant relations.size >= named.size and relations.keys()[..named.size] == named
+    invariant every r in named.size..relations.size { relations.value_at(r) }
 
     spec old_names = relations.keys()
     relation = relations.position_or_insert(link.relation, false)
@@ -87,7 +98,10 @@ pub fn meanings_of(links: [Link], mirrors: [Mirror]) -> (List<Meaning>, List<Tex
   }
 
   var unmatched = List<Text>()
-  for (name, is_matched) in take relations.into_list() {
+  for at, (name, is_matched) in take relations.into_list() {
+    invariant unmatched
+      == named[..min(at, named.size)].filter(done => not has_relation(links, done))
+
     if not is_matched { unmatched.push(name) }
   }
 

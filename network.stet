@@ -3,7 +3,7 @@
 import random
 import ./link { Link, Mirror, max_mirrors }
 import ./meanings { Meaning, meanings_of }
-import ./terms { are_copies }
+import ./terms { are_copies, unmatched_in }
 
 // A link whose ends are positions in `Network.members`. `original` is the position of the first
 // link that it's a copy of, or its own position. Splits decide about originals, and copies follow.
@@ -63,6 +63,7 @@ fn fact_of(from: Size, to: Size, meaning: Meaning) -> Fact {
 pub fn Network.new(links: [Link], mirrors: [Mirror]) -> Network {
   require mirrors.size <= max_mirrors
   claim result.is_numbering_of(links) and result.groups_copies_in(links, mirrors)
+  claim result.unmatched_relations == unmatched_in(links, mirrors)
 
   (meanings, unmatched_relations) = meanings_of(links, mirrors)
   var members = Map<Text, ()>(), originals = Map<Fact, Size>(), edges = List<Edge>()

@@ -47,6 +47,32 @@ pub spec fn are_chained_in(
   }
 }
 
+pub spec fn has_relation(links: [Link], name: Str) -> Bool {
+  any link in links { link.relation == name }
+}
+
+// The names that the mirrors give, once each, in the order that they're first given in. A mirror's
+// relation comes before its inverse.
+pub spec fn names_in(mirrors: [Mirror]) -> [Text] {
+  claim every name: Text {
+    result.has(name) == any mirror in mirrors { mirror.relation == name or mirror.inverse == name }
+  }
+
+  claim result.all_distinct(name => name)
+
+  mirror = mirrors.last() else return []
+  with_name(with_name(names_in(mirrors[..mirrors.size - 1]), mirror.relation), mirror.inverse)
+}
+
+spec fn with_name(names: [Text], name: Text) -> [Text] {
+  if names.has(name) { names } else { names + [name] }
+}
+
+// Those of the mirrors' names that no link has as its relation.
+pub spec fn unmatched_in(links: [Link], mirrors: [Mirror]) -> [Text] {
+  names_in(mirrors).filter(name => not has_relation(links, name))
+}
+
 // How many links a member has. A link isn't counted if it's a copy of an earlier one.
 pub spec fn degree_of(member: Str, links: [Link], mirrors: [Mirror]) -> Int {
   link = links.last() else return 0
