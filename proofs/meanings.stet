@@ -165,8 +165,8 @@ proof fn union_stays_justified(
     // The chain runs from x through a and b to y, or else through b and a.
     sayings_join(x, a, b, names, mirrors)
     sayings_join(x, b, y, names, mirrors)
-    sayings_join(x, b, a, names, mirrors)
-    sayings_join(x, a, y, names, mirrors)
+    sayings_join(x, b, a, names, mirrors)  // The second way, as far as a.
+    sayings_join(x, a, y, names, mirrors)  // And on to y.
   }
 }
 
