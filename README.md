@@ -25,6 +25,9 @@ fn main() {
 
   split = holdout.hide_links(links, mirrors, 4, edit rng)
   Console.print("train {split.train.size}, test {split.test.size}, short by {split.shortfall}")
+  for name in split.unmatched_relations {
+    Console.print("check the mirrors: no link has the relation \"{name}\"")
+  }
 
   cold = holdout.hide_members(links, 2, edit rng)
   Console.print("one end new {cold.one_new.size}, both {cold.both_new.size}")
@@ -36,15 +39,21 @@ train 4, test 2, short by 2
 one end new 4, both 2
 stranded 1
 ```
-A triangle can spare only one side, so that split falls short. demo/main.stet is a longer program,
-which scores a tiny recommender.
+A triangle can spare only one side, so that split falls short. Its mirrors all match, but "child_of"
+in place of "child of" would be reported. demo/main.stet is a longer program, which scores a tiny
+recommender.
 
 ## Hiding links
-`hide_links(links, mirrors, target, edit rng, minimum)` returns `train`, `test` and `shortfall`.
+`hide_links(links, mirrors, target, edit rng, minimum)` returns `train`, `test`, `shortfall` and
+`unmatched_relations`.
 - `Mirror("parent of", "child of")` says that "a parent of b" and "b child of a" are one fact.
-  Declare `Mirror.symmetric` for a relation without a direction, or its reverse can stay in training.
-  So can a mirror whose relation you misspell, since a name that no link has is accepted. You can
-  declare up to `max_mirrors`, which is 2^30.
+  Declare `Mirror.symmetric` for a relation without a direction, or its reverse can stay in
+  training. You can declare up to `max_mirrors`, which is 2^30.
+- Check `unmatched_relations`, since a misspelled mirror leaves reverses in training too. It lists
+  each name in your mirrors that none of the links passed in has as its relation. Such a name isn't
+  refused, because one list of mirrors may serve many networks, a chain may run through it, or an
+  earlier split may have taken its last link. The report can't show a mirror that you never
+  declared, or a wrong name that some link happens to have, so an empty one doesn't rule out a leak.
 - `target` counts links as you listed them, with their duplicates and mirrors. A link whose copies
   would fill much of the target is hidden less often than others, and never if they'd pass it.
 - `minimum` is how many links each member keeps, not counting duplicates and mirrors. It's 1 unless
@@ -92,6 +101,9 @@ that the claims use. A link's *copies* are its duplicates and mirrors, even by a
     that have too many copies to fit in the shortfall, and those with an end that has no more than
     its minimum, and the rest form no cycle. That doesn't make the shortfall the least possible,
     since another forest or order may do better.
+  - `unmatched_relations` has every name that a mirror gives and no link has as its relation, and no
+    other. Each comes once, in the order that the mirrors first give it, with a mirror's relation
+    before its inverse. So the seed, the target and the minimum make no difference to it.
 - When members are hidden:
   - No newcomer appears in training, each link's part is set by how many of its ends are new, and
     `stranded` is exact.
@@ -105,9 +117,12 @@ that the claims use. A link's *copies* are its duplicates and mirrors, even by a
 - Which links are hidden. It matches a plain model that shuffles the distinct links once for the
   forest, and again for the order to try them in. So copies change neither a link's chance of being
   in the forest nor how early it's tried, and a small target doesn't favor links on short cycles.
+- The report changes no split. That model takes no account of it, and gives the same parts and
+  leaves the generator in the same state.
 - Each member, and each pair of members, is hidden as often as another. A member's number of links
   makes no difference.
 - A seed repeats its split, the next call with the same generator draws afresh, and the usual
   minimum is 1.
-- Splits of a million links, and with a million mirrors, finish with the right counts.
+- Splits of a million links, and with a million mirrors, finish with the right counts, and those
+  with a million mirrors give the right report.
 - Adding the package warns of no unproved guard, and the example above prints what it shows.

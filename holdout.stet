@@ -4,6 +4,7 @@
 //     mirrors = [Mirror("parent of", "child of"), Mirror.symmetric("friend of")]
 //     split = holdout.hide_links(links, mirrors, links.size / 10, edit rng)
 //     if split.shortfall > 0 { Log.line("{split.shortfall} links couldn't be hidden") }
+//     for name in split.unmatched_relations { Log.line("no link has the relation {name}") }
 
 pub module
 
