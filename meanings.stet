@@ -36,18 +36,16 @@ pub fn meanings_of(links: [Link], mirrors: [Mirror]) -> (List<Meaning>, List<Tex
   claim result.1 == unmatched_in(links, mirrors)
 
   // Relation number r is reading 2r when it's read forward, and 2r + 1 when it's read backward.
-  // Its flag is set once a link has it.
-  var relations = Map<Text, Bool>(), readings = graph.UnionFind.new()
+  var relations = Map<Text, ()>(), readings = graph.UnionFind.new()
   for at, mirror in mirrors {
     invariant relations.size <= 2 * at  // So each reading fits in the UnionFind.
     invariant every done in mirrors[..at] { is_joined(done, relations, readings) }
     invariant is_justified(readings, relations.keys(), mirrors)  // And nothing else is joined.
     invariant relations.keys() == names_in(mirrors[..at])
-    invariant every _, is_matched in relations { not is_matched }
 
     spec old_names = relations.keys()
-    relation = relations.position_or_insert(mirror.relation, false)
-    inverse = relations.position_or_insert(mirror.inverse, false)
+    relation = relations.position_or_insert(mirror.relation, ())
+    inverse = relations.position_or_insert(mirror.inverse, ())
     spec names = relations.keys()
     proof more_names_stay_justified(readings, old_names, names, mirrors)
     proof mirror_is_a_chain(mirror, mirrors)
@@ -62,19 +60,20 @@ pub fn meanings_of(links: [Link], mirrors: [Mirror]) -> (List<Meaning>, List<Tex
     proof union_stays_justified(halfway, readings, 2 * relation + 1, 2 * inverse, names, mirrors)
   }
 
+  // The mirrors' names have the first numbers, and each has a flag that's set once a link has it.
+  // Keeping the flags in the Map would make a million unmatched mirrors a third slower.
   spec named = names_in(mirrors)
-  var meanings = List<Meaning>()
+  var meanings = List<Meaning>(), is_matched = List.filled(relations.size, false)
   for at, link in links {
     invariant every mirror in mirrors { is_joined(mirror, relations, readings) }
     invariant meanings.size == at
     invariant every i in 0..at { means(links[i].relation, meanings[i], relations, readings) }
-    invariant every name, is_matched in relations { is_matched == has_relation(links[..at], name) }
     invariant relations.size >= named.size and relations.keys()[..named.size] == named
-    invariant every r in named.size..relations.size { relations.value_at(r) }
+    invariant every r, name in named { is_matched.get(r) == has_relation(links[..at], name) }
 
     spec old_names = relations.keys()
-    relation = relations.position_or_insert(link.relation, false)
-    relations.value_at(relation) = true
+    relation = relations.position_or_insert(link.relation, ())
+    if relation < is_matched.size { is_matched[relation] = true }
     proof more_names_stay_justified(readings, old_names, relations.keys(), mirrors)
     forward = readings.find(2 * relation)
     backward = readings.find(2 * relation + 1)
@@ -98,11 +97,11 @@ pub fn meanings_of(links: [Link], mirrors: [Mirror]) -> (List<Meaning>, List<Tex
   }
 
   var unmatched = List<Text>()
-  for at, (name, is_matched) in take relations.into_list() {
+  for at, (name, _) in take relations.into_list() {
     invariant unmatched
       == named[..min(at, named.size)].filter(done => not has_relation(links, done))
 
-    if not is_matched { unmatched.push(name) }
+    if is_matched.get(at) == false { unmatched.push(name) }
   }
 
   (meanings, unmatched)

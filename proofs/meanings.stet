@@ -2,7 +2,7 @@
 part of meanings
 
 // Whether each of a mirror's relations, read forward, is in one set with the other read backward.
-spec fn is_joined(mirror: Mirror, relations: Map<Text, Bool>, readings: graph.UnionFind) -> Bool {
+spec fn is_joined(mirror: Mirror, relations: Map<Text, ()>, readings: graph.UnionFind) -> Bool {
   relations.position(mirror.relation) is some(a)
     and relations.position(mirror.inverse) is some(b)
     and readings.smallest_in_set(2 * a) == readings.smallest_in_set(2 * b + 1)
@@ -12,7 +12,7 @@ spec fn is_joined(mirror: Mirror, relations: Map<Text, Bool>, readings: graph.Un
 spec fn means(
   relation: Str,
   meaning: Meaning,
-  relations: Map<Text, Bool>,
+  relations: Map<Text, ()>,
   readings: graph.UnionFind,
 ) -> Bool {
   relations.position(relation) is some(r)
@@ -25,7 +25,7 @@ spec fn share_sets(
   a: Str,
   b: Str,
   is_swapped: Bool,
-  relations: Map<Text, Bool>,
+  relations: Map<Text, ()>,
   readings: graph.UnionFind,
 ) -> Bool {
   relations.position(a) is some(r)
@@ -40,7 +40,7 @@ proof fn chain_shares_sets(
   b: Str,
   is_swapped: Bool,
   mirrors: [Mirror],
-  relations: Map<Text, Bool>,
+  relations: Map<Text, ()>,
   readings: graph.UnionFind,
 ) {
   require every mirror in mirrors { is_joined(mirror, relations, readings) }
@@ -73,7 +73,7 @@ proof fn chained_share_sets(
   b: Str,
   is_swapped: Bool,
   mirrors: [Mirror],
-  relations: Map<Text, Bool>,
+  relations: Map<Text, ()>,
   readings: graph.UnionFind,
 ) {
   require relations.has(b), every mirror in mirrors { is_joined(mirror, relations, readings) }
@@ -176,7 +176,7 @@ proof fn meanings_match_chains(
   of_a: Meaning,
   of_b: Meaning,
   mirrors: [Mirror],
-  relations: Map<Text, Bool>,
+  relations: Map<Text, ()>,
   readings: graph.UnionFind,
 ) {
   require means(a, of_a, relations, readings), means(b, of_b, relations, readings)
