@@ -8,14 +8,20 @@ None.
 2. No duplicate or mirror of a test link is left in training.
 3. When only links are hidden, members who were connected are still connected in training.
 4. When only links are hidden, nobody who loses a link is left with fewer than their minimum.
-5. I never get more than my target, and I'm told exactly how far short the split fell. It falls
-   short only when every link that's left is in the forest, is needed for a minimum or doesn't fit.
+5. Where I give a target, I never get more, and I'm told exactly how far short the split fell. It
+   falls short only when every link that's left is in the forest, is needed for a minimum or doesn't
+   fit.
 6. A hidden member appears nowhere in training, and each of their links is sorted by whether one
    end or both are new.
 7. The same input and the same random numbers give the same split.
-8. When links are hidden, I'm told of every name in my mirrors that no link has as its relation, and
-   of no other name.
+8. When links are hidden, I'm told of every name in my mirrors or my relations under test that no
+   link has as its relation, and of no other name.
 9. That report changes no split.
+10. Where I give a quota, no side link is hidden. That's a link that nobody owns. A member owns a
+    link that says "that member, a relation under test, someone", as written or through mirrors.
+11. No owner's quota is passed, and I'm told exactly who fell short and by how much. An owner falls
+    short only when each link that they still own is in the forest, is needed for a minimum or would
+    pass its other owner's quota.
 
 ## Other rules
 - Names of members and relations are compared byte for byte, and any text is a name, even an empty
@@ -23,12 +29,23 @@ None.
 - Mirrors chain. Two mirrors of the same relation mean the same, so their links are duplicates.
 - A mirror that names a relation that no link has is reported, and never refused. It still chains.
 - The report gives each name once, in the order that the mirrors first give it, with a mirror's
-  relation before its inverse. All the links count, whichever part they land in, so the seed, the
-  target and the minimum make no difference to it.
+  relation before its inverse, and then the relations under test in the order given. All the links
+  count, whichever part they land in, so the seed, the target, the quota and the minimum make no
+  difference to it.
+- A relation under test that no link has is reported even if its mirrors give links an owner.
 - The forest stays protected, even where that causes a shortfall.
 - The target counts duplicates and mirrors.
 - A minimum doesn't count duplicates and mirrors. A member who starts below theirs keeps every link.
-- A link from a member to themselves counts once toward their minimum.
+- A link from a member to themselves counts once toward their minimum, and once toward their quota.
+- A link and its duplicates and mirrors count as one toward the quota of each end that owns it, and
+  use none of the quota of an end that doesn't.
+- With a quota, only links that have an owner count toward a minimum. They count at both ends,
+  whoever owns them.
+- With a quota, the forest takes all the side links that it can before any owned link.
+- The owners who fell short include those who never had enough links, and nobody who owns none. They
+  come in the order that members first appear in the links, with a link's start before its end.
+- With a quota, neither a link's place in the list nor its number of copies changes its chance.
+  Links take turns at random, and owners don't, so being listed first gives an owner no advantage.
 - Only hidden members are new. The stranded, whose links all lead to them, are listed apart.
 - Links between the same two members are separate unless they're duplicates or mirrors, so "ann
   likes bo" may be hidden while "ann knows bo" stays.
