@@ -71,7 +71,7 @@ pub fn hide_links(
   // A split only falls short once its spare links are down to a forest.
   claim is_forest(result.spare_links(mirrors, minimum), mirrors)
 
-  claim result.unmatched_relations == unmatched_in(links, mirrors)
+  claim result.unmatched_relations == unmatched_in(links, mirrors, [])
 
   // No misspelled name goes untold, and there are no false alarms or repeats.
   claim every name: Text {

@@ -5,7 +5,7 @@ import graph
 import ./link { Link, Mirror, max_mirrors }
 import ./terms {
   Steps, are_chained, are_chained_in, chains_join, has_relation, mirror_is_a_chain, names_in,
-  unmatched_in,
+  unmatched_in, with_names,
 }
 
 // What a relation says when it's read from a link's start, and when it's read from its end. Equal
@@ -22,18 +22,24 @@ pub spec fn match_chains(a: Str, b: Str, of_a: Meaning, of_b: Meaning, mirrors: 
     and (of_a.backward == of_b.forward) == are_opposite
 }
 
-// Returns the meaning of each link's relation, and the relations that only mirrors name. Mirrors
-// chain, so two mirrors of one relation mean the same as each other, even if no link has it.
-pub fn meanings_of(links: [Link], mirrors: [Mirror]) -> (List<Meaning>, List<Text>) {
+pub data Meanings {
+  of_links: List<Meaning>,  // One for each link's relation.
+  under_test: Set<Size>,    // What the relations under test say when they're read forward.
+  unmatched: List<Text>,    // The relations in a mirror or under test that no link has.
+}
+
+// Mirrors chain, so two mirrors of one relation mean the same as each other, even if no link has
+// it.
+pub fn meanings_of(links: [Link], mirrors: [Mirror], under_test: [Text]) -> Meanings {
   require mirrors.size <= max_mirrors
-  claim result.0.size == links.size
+  claim result.of_links.size == links.size
   claim every i, a in links {
     every j, b in links {
-      match_chains(a.relation, b.relation, result.0[i], result.0[j], mirrors)
+      match_chains(a.relation, b.relation, result.of_links[i], result.of_links[j], mirrors)
     }
   }
 
-  claim result.1 == unmatched_in(links, mirrors)
+  claim result.unmatched == unmatched_in(links, mirrors, under_test)
 
   // Relation number r is reading 2r when it's read forward, and 2r + 1 when it's read backward.
   var relations = Map<Text, ()>(), readings = graph.UnionFind.new()
@@ -60,9 +66,14 @@ pub fn meanings_of(links: [Link], mirrors: [Mirror]) -> (List<Meaning>, List<Tex
     proof union_stays_justified(halfway, readings, 2 * relation + 1, 2 * inverse, names, mirrors)
   }
 
-  // The mirrors' names have the first numbers, and each has a flag that's set once a link has it.
+  var tested = Set<Size>()
+  for name in under_test {
+    tested.add(readings.find(2 * relations.position_or_insert(name, ())))
+  }
+
+  // The names so far have the first numbers, and each has a flag that's set once a link has it.
   // Keeping the flags in the Map would make a million unmatched mirrors a third slower.
-  spec named = names_in(mirrors)
+  spec named = with_names(names_in(mirrors), under_test)
   var meanings = List<Meaning>(), is_matched = List.filled(relations.size, false)
   for at, link in links {
     invariant every mirror in mirrors { is_joined(mirror, relations, readings) }
@@ -104,5 +115,5 @@ pub fn meanings_of(links: [Link], mirrors: [Mirror]) -> (List<Meaning>, List<Tex
     if is_matched.get(at) == false { unmatched.push(name) }
   }
 
-  (meanings, unmatched)
+  Meanings { of_links: meanings, under_test: tested, unmatched }
 }

@@ -17,13 +17,17 @@ pub fn mirrors_from(drawn: [DrawnMirror]) -> List<Mirror> {
   drawn.map(((relation, inverse)) => Mirror { relation: relation.name, inverse: inverse.name })
 }
 
-// Each name that a mirror gives and no link has as its relation, in the order first given.
-pub fn unmatched_relations(links: [Link], mirrors: [Mirror]) -> List<Text> {
+pub fn relations_from(drawn: [Verb]) -> List<Text> { drawn.map(verb => "{verb.name}") }
+
+// Each name in a mirror or under test that no link has as its relation, in the order first given.
+pub fn unmatched_relations(
+  links: [Link],
+  mirrors: [Mirror],
+  under_test: [Text] = [],
+) -> List<Text> {
   var names = List<Text>()
-  for mirror in mirrors {
-    for name in [mirror.relation, mirror.inverse] {
-      if not links.any(link => link.relation == name) { _ = names.push_unique(name) }
-    }
+  for name in mirrors.flat_map(mirror => [mirror.relation, mirror.inverse]) + under_test {
+    if not links.any(link => link.relation == name) { _ = names.push_unique(name) }
   }
 
   names
@@ -46,6 +50,12 @@ pub fn spellings(link: Link, mirrors: [Mirror]) -> List<Link> {
   }
 
   found
+}
+
+// Each member of whom the link says "that member, a relation under test, someone".
+pub fn owners(link: Link, mirrors: [Mirror], under_test: [Text]) -> Set<Text> {
+  tested = spellings(link, mirrors).filter(spelling => under_test.has(spelling.relation))
+  Set.of(tested.map(spelling => spelling.from))
 }
 
 pub fn members_of(links: [Link]) -> Set<Text> {

@@ -1,20 +1,27 @@
-// Turns a caller's links into numbers, and finds the links that are copies of each other. A copy is
-// a duplicate or a mirror.
+// Turns a caller's links into numbers, and finds who owns them and which are copies of each other.
+// A copy is a duplicate or a mirror.
 import random
 import ./link { Link, Mirror, max_mirrors }
-import ./meanings { Meaning, meanings_of }
+import ./meanings { Meaning, Meanings, meanings_of }
 import ./terms { are_copies, unmatched_in }
 
 // A link whose ends are positions in `Network.members`. `original` is the position of the first
 // link that it's a copy of, or its own position. Splits decide about originals, and copies follow.
 pub data Edge { from: Size, to: Size, original: Size }
 
+// Which of a link's ends own it. A side link has no owner.
+pub data Owners { from: Bool, to: Bool }
+
+pub fn Owners.is_empty(self) -> Bool { not @from and not @to }
+
 // Members are in the order that they first appear in, and there's an edge for each link.
 pub type Network {
   pub readonly members: List<Text>,
   pub readonly edges: List<Edge>,
-  pub readonly unmatched_relations: List<Text>,  // Those that a mirror names and no link has.
+  pub readonly owners: List<Owners>,             // Those of each edge.
+  pub readonly unmatched_relations: List<Text>,  // Those in a mirror or under test, and in no link.
 }
+  claim @owners.size == @edges.size
   claim @members.size <= 1 << 32  // So their numbers fit in a UnionFind.
   claim @members.all_distinct(member => member)
   claim every edge in @edges { edge.from < @members.size and edge.to < @members.size }
@@ -60,12 +67,13 @@ fn fact_of(from: Size, to: Size, meaning: Meaning) -> Fact {
   Fact { low: from, high: to, reading: min(meaning.forward, meaning.backward) }
 }
 
-pub fn Network.new(links: [Link], mirrors: [Mirror]) -> Network {
+pub fn Network.new(links: [Link], mirrors: [Mirror], under_test: [Text] = []) -> Network {
   require mirrors.size <= max_mirrors
   claim result.is_numbering_of(links) and result.groups_copies_in(links, mirrors)
-  claim result.unmatched_relations == unmatched_in(links, mirrors)
+  claim result.unmatched_relations == unmatched_in(links, mirrors, under_test)
 
-  (meanings, unmatched_relations) = meanings_of(links, mirrors)
+  Meanings { of_links: meanings, under_test: tested, unmatched } =
+    meanings_of(links, mirrors, under_test)
   var members = Map<Text, ()>(), originals = Map<Fact, Size>(), edges = List<Edge>()
   for at, link in links {
     invariant edges.size == at
@@ -87,7 +95,11 @@ pub fn Network.new(links: [Link], mirrors: [Mirror]) -> Network {
     edges.push(Edge { from, to, original })
   }
 
-  Network { members: members.keys(), edges, unmatched_relations }
+  owners = meanings.map(meaning => {
+    Owners { from: tested.has(meaning.forward), to: tested.has(meaning.backward) }
+  })
+
+  Network { members: members.keys(), edges, owners, unmatched_relations: unmatched }
 }
 
 // Returns the positions of the originals in a random order. Copies are left out, so that a link's

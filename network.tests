@@ -64,3 +64,45 @@ test "an original is the first link that says the same thing" (
     expect links.find_where(link => spellings.has(link)) == original
   }
 }
+
+test "a link is owned by the end that a relation under test is read from" {
+  links = [
+    Link("tea", "bought by", "ann"),
+    Link("ann", "ordered", "jam"),
+    Link("ann", "friend of", "bo"),
+    Link("tea", "tagged", "food"),
+  ]
+
+  mirrors = [
+    Mirror("bought", "bought by"),
+    Mirror("ordered", "bought by"),
+    Mirror.symmetric("friend of"),
+  ]
+  expect Network(links, mirrors, ["bought", "friend of"]).owners == [
+    Owners { from: false, to: true },
+    Owners { from: true, to: false },
+    Owners { from: true, to: true },
+    Owners { from: false, to: false },
+  ]
+}
+
+test "a link's owners are those of any way to write it" (
+  drawn: List<model.DrawnLink>,
+  declared: List<model.DrawnMirror>,
+  verbs: List<model.Verb>,
+) {
+  links = model.links_from(drawn)
+  mirrors = model.mirrors_from(declared.first_items(each(1, 3)))
+  under_test = model.relations_from(verbs.first_items(2))
+  for at, owners in Network(links, mirrors, under_test).owners {
+    var names = Set<Text>()
+    if owners.from { names.add(links[at].from) }
+    if owners.to { names.add(links[at].to) }
+    expect names == model.owners(links[at], mirrors, under_test)
+  }
+}
+
+test "unmatched relations under test follow those of the mirrors, and no name comes twice" {
+  network = Network([Link("ann", "a", "bo")], [Mirror("c", "a")], ["d", "a", "c", "b", "d"])
+  expect network.unmatched_relations == ["c", "d", "b"]
+}

@@ -68,9 +68,15 @@ spec fn with_name(names: [Text], name: Text) -> [Text] {
   if names.has(name) { names } else { names + [name] }
 }
 
-// Those of the mirrors' names that no link has as its relation.
-pub spec fn unmatched_in(links: [Link], mirrors: [Mirror]) -> [Text] {
-  names_in(mirrors).filter(name => not has_relation(links, name))
+// The names, followed by each of `more` that hasn't come yet.
+pub spec fn with_names(names: [Text], more: [Text]) -> [Text] {
+  last = more.last() else return names
+  with_name(with_names(names, more[..more.size - 1]), last)
+}
+
+// Those of the mirrors' names, and then of the relations under test, that no link has.
+pub spec fn unmatched_in(links: [Link], mirrors: [Mirror], under_test: [Text]) -> [Text] {
+  with_names(names_in(mirrors), under_test).filter(name => not has_relation(links, name))
 }
 
 // How many links a member has. A link isn't counted if it's a copy of an earlier one.
