@@ -6,8 +6,10 @@ import random
 import ./network { Edge, Network }
 
 // Returns a flag for each link, which is set for the originals in a random spanning forest. This is
-// Kruskal's algorithm on a random order, and it ignores the direction of links.
-pub fn random_forest(network: Network, edit rng: random.Rng) -> List<Bool> {
+// Kruskal's algorithm on a random order, and it ignores the direction of links. It starts from the
+// edges in `kept`, which stay in training anyway, and only flags links that join what they don't.
+pub fn random_forest(network: Network, kept: [Edge], edit rng: random.Rng) -> List<Bool> {
+  proved require every edge in kept { network.edges.has(edge) }
   claim result.size == network.edges.size
   claim every at, edge in network.edges {
     if result[at] { edge.original == at }
@@ -17,6 +19,8 @@ pub fn random_forest(network: Network, edit rng: random.Rng) -> List<Bool> {
   claim has_no_cycle(result, network)
 
   var trees = graph.UnionFind.new(), is_in_forest = List.filled(network.edges.size, false)
+  for edge in kept { _ = trees.union(edge.from, edge.to) }
+
   order = network.shuffled_originals(edit rng)
   for step, at in order {
     invariant every done in order[..step] { is_in_one_tree(network.edges[done], trees) }

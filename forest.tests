@@ -3,7 +3,7 @@ import ./model
 
 fn forest_of(links: [Link], mirrors: [Mirror], seed: Int) -> List<Link> {
   var rng = random.new(seed), forest = List<Link>()
-  for at, is_in_forest in random_forest(Network(links, mirrors), edit rng) {
+  for at, is_in_forest in random_forest(Network(links, mirrors), [], edit rng) {
     if is_in_forest { forest.push(links[at]) }
   }
 
@@ -30,4 +30,21 @@ test "any spanning tree can be picked" {
   // Four members who all know each other have 16 spanning trees.
   trees = Set.of(List.filled_by(300, seed => forest_of(model.clique(4), [], seed)))
   expect trees.size == 16
+}
+
+test "a forest adds to the kept links just what it needs to join the rest" (
+  drawn: List<model.DrawnLink>,
+  seed: Int,
+) {
+  links = model.links_from(drawn)
+  network = Network(links, [])
+  kept = min(each(1, 3), links.size)
+  var rng = random.new(seed), joined = copy links[..kept]
+  for at, is_in_forest in random_forest(network, network.edges[..kept], edit rng) {
+    if not is_in_forest { continue }
+    expect not model.reached(links[at].from, joined).has(links[at].to)
+    joined.push(links[at])
+  }
+
+  for link in links { expect model.reached(link.from, joined).has(link.to) }
 }

@@ -83,7 +83,7 @@ pub fn hide_links(
   claim result.unmatched_relations.all_distinct(name => name)
 
   network = Network(links, mirrors)
-  is_protected = random_forest(network, edit rng)
+  is_protected = random_forest(network, [], edit rng)
 
   // This has to be a new order. In the forest's, the first links that are left over are those that
   // close short cycles, and they're the easiest to predict.
