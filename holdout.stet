@@ -11,7 +11,7 @@ pub module
 must not panic
 must terminate
 
-part hiding_links, hiding_members, proofs/hiding_links
+part hiding_links, hiding_members, hiding_per_owner, proofs/hiding_links
 
 import random
 import ./forest { has_no_cycle, random_forest, spans }

@@ -152,3 +152,40 @@ pub fn Network.degrees(self) -> List<Int> {
 pub spec fn is_original_at(edges: [Edge], at: Int, member: Int) -> Bool {
   edges.get(at) is some(edge) and edge.original == at and (edge.from == member or edge.to == member)
 }
+
+// Returns how many originals with an owner each member is an end of, whoever that owner is.
+pub fn Network.owned_degrees(self) -> List<Int> {
+  claim result.size == @members.size
+
+  var degrees = List.filled(@members.size, 0)
+  for at, edge in @edges {
+    if edge.original != at or @owners[at].is_empty() { continue }
+    degrees[edge.from] += 1
+    if edge.to != edge.from { degrees[edge.to] += 1 }
+  }
+
+  degrees
+}
+
+// Returns a flag for each member, which is set if they own a link.
+pub fn Network.owner_flags(self) -> List<Bool> {
+  claim result.size == @members.size
+
+  var is_owner = List.filled(@members.size, false)
+  for at, edge in @edges {
+    if @owners[at].from { is_owner[edge.from] = true }
+    if @owners[at].to { is_owner[edge.to] = true }
+  }
+
+  is_owner
+}
+
+// Returns the edges that nobody owns.
+pub fn Network.side_edges(self) -> List<Edge> {
+  var sides = List<Edge>()
+  for at, edge in @edges {
+    if @owners[at].is_empty() { sides.push(edge) }
+  }
+
+  sides
+}

@@ -1,0 +1,140 @@
+import holdout { Link, Minimum, Mirror, OwnerSplit }
+import random
+
+fn split_of(
+  links: [Link],
+  mirrors: [Mirror],
+  under_test: [Text],
+  quota: Size,
+  seed: Int,
+  minimum: Minimum = Minimum { links: 0 },
+) -> OwnerSplit {
+  var rng = random.new(seed)
+  holdout.hide_links_per_owner(links, mirrors, under_test, quota, edit rng, minimum)
+}
+
+// The shortfalls as a list, since `==` ignores a Map's order.
+fn short(split: OwnerSplit) -> List<Text> {
+  split.shortfalls.map((owner, shortfall) => "{owner} by {shortfall}")
+}
+
+// A link from each of the words in `starts` to each of those in `ends`.
+fn between(starts: Str, relation: Str, ends: Str) -> List<Link> {
+  starts.words().list().flat_map(from => ends.words().map(to => Link(from, relation, to)))
+}
+
+test "tags hold the items together, so each buyer can spare a purchase" (seed: Int) {
+  links = between("ann bo cy", "bought", "tea jam") + between("tea jam", "tagged", "food")
+  split = split_of(links, [], ["bought"], 1, seed)
+  expect split.test.map(link => link.from) == ["ann", "bo", "cy"] and short(split) == []
+}
+
+test "without side links, the forest leaves a buyer short" (seed: Int) {
+  split = split_of(between("ann bo", "bought", "tea jam"), [], ["bought"], 1, seed)
+  [hidden] = split.test else panic("a square can spare one side")
+  expect short(split) == [if hidden.from == "ann" { "bo by 1" } else { "ann by 1" }]
+}
+
+test "owners who fall short come in the order that they first appear" (seed: Int) {
+  links = between("bo", "bought", "jam") + between("ann", "bought", "jam tea")
+  split = split_of(links, [], ["bought"], 2, seed)
+  expect split.train == links and short(split) == ["bo by 2", "ann by 2"]
+}
+
+test "a side link counts as a first appearance, with its start before its end" (seed: Int) {
+  links = between("cy", "knows", "bo")
+    + ["ann", "bo", "cy"].map(name => Link(name, "bought", "{name}'s hat"))
+  expect short(split_of(links, [], ["bought"], 1, seed)) == ["cy by 1", "bo by 1", "ann by 1"]
+}
+
+// Ann has bought two things, and one of those purchases is written three times.
+fn mirrored_purchases() -> List<Link> {
+  between("ann", "bought", "tea tea")
+    + between("tea jam", "bought by", "ann")
+    + between("ann tea jam", "from", "york")
+}
+
+test "a link and its copies count as one toward a quota" (seed: Int) {
+  links = mirrored_purchases()
+  mirrors = [Mirror("bought", "bought by")]
+  one = split_of(links, mirrors, ["bought"], 1, seed)
+  expect (one.test == links[..3] or one.test == links[3..4]) and short(one) == []
+
+  three = split_of(links, mirrors, ["bought"], 3, seed)
+  expect three.test == links[..4] and short(three) == ["ann by 1"]
+}
+
+test "side links don't count toward the usual minimum of 1" (seed: Int) {
+  var rng = random.new(seed)
+  mirrors = [Mirror("bought", "bought by")]
+  split = holdout.hide_links_per_owner(mirrored_purchases(), mirrors, ["bought"], 1, edit rng)
+  expect split.test.is_empty() and short(split) == ["ann by 1"]
+}
+
+test "a link with two owners needs room in both quotas" (seed: Int) {
+  friends = between("ann bo cy", "friend of", "ann bo cy").filter(link => link.from != link.to)
+  links = friends + between("ann bo cy", "from", "york")
+  mirrors = [Mirror.symmetric("friend of")]
+  split = split_of(links, mirrors, ["friend of"], 1, seed)
+  [one, other] = split.test else panic("one friendship fills two of the three quotas")
+  expect other == Link(one.to, "friend of", one.from)
+  third = ["ann", "bo", "cy"].filter(name => name != one.from and name != one.to)
+  expect short(split) == ["{third[0]} by 1"]
+
+  two = split_of(links, mirrors, ["friend of"], 2, seed)
+  expect two.test == friends and short(two) == []
+}
+
+// Ann and bo compete for tea's one spare sale. Hers is listed first, and ten times.
+fn ann_gets_the_spare_sale(seed: Int) -> Bool {
+  anns = List.filled(10, Link("ann", "bought", "tea"))
+  bos = between("bo", "bought", "tea")
+  minimum = Minimum { links: 0, by_member: Map.of_pairs([("tea", 1)]) }
+  split =
+    split_of(anns + bos + between("ann bo tea", "from", "york"), [], ["bought"], 1, seed, minimum)
+  expect (split.test == anns and short(split) == ["bo by 1"])
+    or (split.test == bos and short(split) == ["ann by 1"])
+  split.test == anns
+}
+
+test "just one of two owners gets an item's last spare link" (seed: Int) {
+  _ = ann_gets_the_spare_sale(seed)
+}
+
+test "each of them gets it half the time" {
+  // That's 1,000 times, give or take 22.
+  expect 910 <= List.filled_by(2_000, seed => Int(ann_gets_the_spare_sale(seed))).sum() <= 1_090
+}
+
+test "a relation under test that no link has is reported, and still gives an owner" (seed: Int) {
+  links = between("ann", "bought", "tea")
+  mirrors = [Mirror("bought", "bought by")]
+  split = split_of(links, mirrors, ["Bought", "bought by", "Bought"], 1, seed)
+  expect split.test.is_empty() and short(split) == ["tea by 1"]
+  expect split.unmatched_relations == ["bought by", "Bought"]
+
+  expect split_of(links, mirrors, [], 1, seed)
+    == OwnerSplit { train: links, test: [], shortfalls: Map(), unmatched_relations: ["bought by"] }
+}
+
+test "a link from a member to themselves counts once" (seed: Int) {
+  links = [Link("ann", "likes", "ann"), Link("ann", "knows", "bo")]
+  two = split_of(links, [Mirror.symmetric("likes")], ["likes"], 2, seed)
+  expect two.test == links[..1] and short(two) == ["ann by 1"]
+
+  zero = split_of(links, [Mirror.symmetric("likes")], ["likes"], 0, seed)
+  expect zero.test.is_empty() and short(zero) == []
+}
+
+test "losing a link that you don't own uses none of your quota" (seed: Int) {
+  follows = [("ann", "bo"), ("bo", "cy"), ("cy", "ann")].map(((a, b)) => Link(a, "follows", b))
+  split = split_of(follows + between("ann bo cy", "from", "york"), [], ["follows"], 1, seed)
+  expect split.test == follows and short(split) == []
+}
+
+test "the largest quota is reported exactly, and an empty network has no owners" (seed: Int) {
+  expect split_of(between("ann", "likes", "ann"), [], ["likes"], 1 << 56, seed).shortfalls["ann"]
+    == (1 << 56) - 1
+  expect split_of([], [], ["likes"], 1 << 56, seed)
+    == OwnerSplit { train: [], test: [], shortfalls: Map(), unmatched_relations: ["likes"] }
+}
