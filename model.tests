@@ -144,3 +144,48 @@ pub fn training_links(
 
   train
 }
+
+pub fn owned_links(links: [Link], mirrors: [Mirror], under_test: [Text]) -> List<Link> {
+  links.filter(link => not owners(link, mirrors, under_test).is_empty())
+}
+
+// How many of the links a member owns, not counting duplicates and mirrors.
+pub fn number_owned(member: Str, links: [Link], mirrors: [Mirror], under_test: [Text]) -> Int {
+  distinct(links, mirrors).count(link => owners(link, mirrors, under_test).has(member))
+}
+
+// What's left after protecting a random forest that prefers side links, and hiding eligible links
+// up to each owner's quota.
+pub fn training_per_owner(
+  links: [Link],
+  mirrors: [Mirror],
+  under_test: [Text],
+  quota: Size,
+  minimum: Size,
+  edit rng: random.Rng,
+) -> List<Link> {
+  owned = owned_links(links, mirrors, under_test)
+  order = shuffled_distinct(links, mirrors, edit rng)
+  var forest = List<Link>()
+  for link in order.filter(link => not owned.has(link)) + order.filter(link => owned.has(link)) {
+    if not reached(link.from, forest).has(link.to) { forest.push(link) }
+  }
+
+  var train = copy links, hidden = List<Link>()
+  for link in shuffled_distinct(links, mirrors, edit rng) {
+    if not owned.has(link) or forest.has(link) { continue }
+    copies = spellings(link, mirrors)
+    rest = train.filter(other => not copies.has(other))
+    counted = rest.filter(other => owned.has(other))
+    keeps_minimums = [link.from, link.to].all(end => degree(end, counted, mirrors) >= minimum)
+    has_room = owners(link, mirrors, under_test)
+      .all(owner => { number_owned(owner, hidden, mirrors, under_test) < quota })
+
+    if keeps_minimums and has_room {
+      train = rest
+      hidden.push(link)
+    }
+  }
+
+  train
+}

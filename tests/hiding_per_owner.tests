@@ -1,5 +1,6 @@
 import holdout { Link, Minimum, Mirror, OwnerSplit }
 import random
+import ../model
 
 fn split_of(
   links: [Link],
@@ -137,4 +138,84 @@ test "the largest quota is reported exactly, and an empty network has no owners"
     == (1 << 56) - 1
   expect split_of([], [], ["likes"], 1 << 56, seed)
     == OwnerSplit { train: [], test: [], shortfalls: Map(), unmatched_relations: ["likes"] }
+}
+
+test "neither a purchase's place nor its copies change its chance" {
+  purchases = between("ann", "bought", "tea jam ham pie")
+  copies = between("jam", "bought by", "ann ann ann") + between("ann", "bought", "jam jam jam")
+  links = purchases + copies + between("tea jam ham pie", "tagged", "food")
+  var times_hidden = Map<Link, Int>()
+  for seed in 0..2_000 {
+    times_hidden.increment(
+      split_of(links, [Mirror("bought", "bought by")], ["bought"], 1, seed).test[0]
+    )
+  }
+
+  // That's 500 times each, give or take 19.
+  for link in purchases { expect 420 <= times_hidden[link] <= 580 }
+}
+
+type Few = Int where 0 <= it <= 3
+
+// A network and the rest of a call's arguments.
+data Drawn {
+  links: List<model.DrawnLink>,
+  mirrors: List<model.DrawnMirror>,
+  under_test: List<model.Verb>,
+  quota: Few,
+  minimum: Few,
+  seed: Int,
+}
+
+// With more mirrors or more relations under test, there would seldom be a side link.
+fn Drawn.network(self) -> (List<Link>, List<Mirror>, List<Text>) {
+  mirrors = model.mirrors_from(@mirrors.first_items(each(1, 3)))
+  (model.links_from(@links), mirrors, model.relations_from(@under_test.first_items(each(1, 2))))
+}
+
+test "a split of any network keeps the rules" (drawn: Drawn, for_ann: Few) {
+  (links, mirrors, under_test) = drawn.network()
+  minimum = Minimum { links: drawn.minimum, by_member: Map.of_pairs([("ann", for_ann)]) }
+  split = split_of(links, mirrors, under_test, drawn.quota, drawn.seed, minimum)
+  model.expect_shared_out(links, mirrors, [split.train, split.test])
+  expect model.owned_links(split.test, mirrors, under_test) == split.test
+  expect split.unmatched_relations == model.unmatched_relations(links, mirrors, under_test)
+
+  counted = model.owned_links(split.train, mirrors, under_test)
+  var fell_short = List<Text>()
+  for member in Set.of(links.flat_map(link => [link.from, link.to])) {
+    expect model.reached(member, split.train) == model.reached(member, links)
+    if model.members_of(split.test).has(member) {
+      expect model.degree(member, counted, mirrors)
+        >= if member == "ann" { for_ann } else { drawn.minimum }
+    }
+
+    room = drawn.quota - model.number_owned(member, split.test, mirrors, under_test)
+    expect room >= 0
+    if room > 0 and model.number_owned(member, links, mirrors, under_test) > 0 {
+      fell_short.push("{member} by {room}")
+    }
+  }
+
+  expect short(split) == fell_short
+}
+
+// The claims allow any choice of links that keeps the rules, however biased it is.
+test "only two plain shuffles decide which links are hidden" (drawn: Drawn) {
+  (links, mirrors, under_test) = drawn.network()
+  Drawn { quota, minimum, seed, .. } = drawn
+  var rng = random.new(seed), model_rng = random.new(seed)
+  split = holdout.hide_links_per_owner(links, mirrors, under_test, quota, edit rng, Minimum {
+    links: minimum,
+  })
+
+  expect split.train
+    == model.training_per_owner(links, mirrors, under_test, quota, minimum, edit model_rng)
+  expect rng.next() == model_rng.next()  // So the caller's next split reuses no numbers.
+}
+
+test "a seed repeats its split, even if each relation is named twice" (drawn: Drawn) {
+  (links, mirrors, under_test) = drawn.network()
+  expect split_of(links, mirrors, under_test + under_test, drawn.quota, drawn.seed)
+    == split_of(links, mirrors, under_test, drawn.quota, drawn.seed)
 }
