@@ -1,0 +1,57 @@
+// Hides a quota of each owner's links in large networks, and checks the counts. An argument sets
+// how many links each has.
+import holdout { Link, Minimum, Mirror, OwnerSplit }
+import random
+
+fn timed_split(
+  label: Str,
+  links: [Link],
+  mirrors: [Mirror],
+  under_test: [Text],
+  quota: Size,
+) -> OwnerSplit {
+  var rng = random.new(1)
+  start = Clock.monotonic()
+  split =
+    holdout.hide_links_per_owner(links, mirrors, under_test, quota, edit rng, Minimum { links: 0 })
+  Console.print("{label}: hid {split.test.size} of {links.size} in {Clock.monotonic() - start}")
+  if split.train.size + split.test.size != links.size { panic("links were lost") }
+  split
+}
+
+// One tag joins all the items, and each user has bought nine, so the forest needs one of each nine.
+fn split_a_shop(size: Size) {
+  users = size / 10
+  purchases = List.filled_by(9 * users, n => Link("user {n / 9}", "bought", "item {n % users}"))
+  tags = List.filled_by(users, n => Link("item {n}", "tagged", "food"))
+  split = timed_split("a shop", purchases + tags, [], ["bought"], 2)
+  if split.test.map(link => link.from) != List.filled_by(2 * users, n => "user {n / 2}") {
+    panic("each user can spare two purchases")
+  }
+
+  if not split.shortfalls.is_empty() { panic("nobody is short") }
+}
+
+// Ann has ten links to each item, and can spare nine.
+fn split_one_owner(size: Size) {
+  relations = List.filled_by(size / 100, n => "r{n}")
+  links = List.filled_by(size, n => Link("ann", relations[n % relations.size], "item {n / 10}"))
+  split = timed_split("one owner, many relations", links, [], relations, size)
+  if split.shortfalls != Map.of_pairs([("ann", size / 10)]) { panic("ann's shortfall is wrong") }
+}
+
+// No two links share a member, so each has two owners who fall short.
+fn split_pairs(size: Size) {
+  links = List.filled_by(size, n => Link("member {2 * n}", "friend of", "member {2 * n + 1}"))
+  split = timed_split("pairs", links, [Mirror.symmetric("friend of")], ["friend of"], 1)
+  if split.shortfalls.keys() != List.filled_by(2 * size, n => "member {n}") {
+    panic("everyone is short, in order")
+  }
+}
+
+fn main() {
+  size = (Env.args().first()?.to_int() else 1_000_000)
+  split_a_shop(size)
+  split_one_owner(size)
+  split_pairs(size)
+}
