@@ -4,8 +4,8 @@ part proofs/meanings
 import graph
 import ./link { Link, Mirror, max_mirrors }
 import ./terms {
-  Steps, are_chained, are_chained_in, chains_join, has_relation, mirror_is_a_chain, names_in,
-  unmatched_in, with_names,
+  Steps, are_chained, are_chained_in, chains_join, has_relation, is_tested, mirror_is_a_chain,
+  names_in, unmatched_in, with_names,
 }
 
 // What a relation says when it's read from a link's start, and when it's read from its end. Equal
@@ -22,14 +22,25 @@ pub spec fn match_chains(a: Str, b: Str, of_a: Meaning, of_b: Meaning, mirrors: 
     and (of_a.backward == of_b.forward) == are_opposite
 }
 
+// Whether `tested` has just those readings of a relation that say what one under test does.
+pub spec fn match_tests(
+  relation: Str,
+  meaning: Meaning,
+  tested: Set<Size>,
+  mirrors: [Mirror],
+  under_test: [Text],
+) -> Bool {
+  tested.has(meaning.forward) == is_tested(relation, false, mirrors, under_test)
+    and tested.has(meaning.backward) == is_tested(relation, true, mirrors, under_test)
+}
+
 pub data Meanings {
   of_links: List<Meaning>,  // One for each link's relation.
   under_test: Set<Size>,    // What the relations under test say when they're read forward.
   unmatched: List<Text>,    // The relations in a mirror or under test that no link has.
 }
 
-// Mirrors chain, so two mirrors of one relation mean the same as each other, even if no link has
-// it.
+// Mirrors chain, so two mirrors of one relation mean the same, even if no link has that relation.
 pub fn meanings_of(links: [Link], mirrors: [Mirror], under_test: [Text]) -> Meanings {
   require mirrors.size <= max_mirrors
   claim result.of_links.size == links.size
@@ -37,6 +48,10 @@ pub fn meanings_of(links: [Link], mirrors: [Mirror], under_test: [Text]) -> Mean
     every j, b in links {
       match_chains(a.relation, b.relation, result.of_links[i], result.of_links[j], mirrors)
     }
+  }
+
+  claim every at, link in links {
+    match_tests(link.relation, result.of_links[at], result.under_test, mirrors, under_test)
   }
 
   claim result.unmatched == unmatched_in(links, mirrors, under_test)
@@ -67,8 +82,16 @@ pub fn meanings_of(links: [Link], mirrors: [Mirror], under_test: [Text]) -> Mean
   }
 
   var tested = Set<Size>()
-  for name in under_test {
-    tested.add(readings.find(2 * relations.position_or_insert(name, ())))
+  for at, name in under_test {
+    invariant every mirror in mirrors { is_joined(mirror, relations, readings) }
+    invariant is_justified(readings, relations.keys(), mirrors)
+    invariant relations.keys() == with_names(names_in(mirrors), under_test[..at])
+    invariant are_readings_of(tested, under_test[..at], relations, readings)
+
+    spec old_names = relations.keys()
+    relation = relations.position_or_insert(name, ())
+    proof more_names_stay_justified(readings, old_names, relations.keys(), mirrors)
+    tested.add(readings.find(2 * relation))
   }
 
   // The names so far have the first numbers, and each has a flag that's set once a link has it.
@@ -77,6 +100,7 @@ pub fn meanings_of(links: [Link], mirrors: [Mirror], under_test: [Text]) -> Mean
   var meanings = List<Meaning>(), is_matched = List.filled(relations.size, false)
   for at, link in links {
     invariant every mirror in mirrors { is_joined(mirror, relations, readings) }
+    invariant are_readings_of(tested, under_test, relations, readings)
     invariant meanings.size == at
     invariant every i in 0..at { means(links[i].relation, meanings[i], relations, readings) }
     invariant relations.size >= named.size and relations.keys()[..named.size] == named
@@ -102,6 +126,20 @@ pub fn meanings_of(links: [Link], mirrors: [Mirror], under_test: [Text]) -> Mean
       meanings[i],
       meanings[j],
       mirrors,
+      relations,
+      readings,
+    )
+  }
+
+  prove every at, link in links {
+    match_tests(link.relation, meanings[at], tested, mirrors, under_test)
+  } by {
+    meaning_matches_tests(
+      link.relation,
+      meanings[at],
+      tested,
+      mirrors,
+      under_test,
       relations,
       readings,
     )

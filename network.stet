@@ -182,6 +182,14 @@ pub fn Network.owner_flags(self) -> List<Bool> {
 
 // Returns the edges that nobody owns.
 pub fn Network.side_edges(self) -> List<Edge> {
+  claim every side in result {
+    any at, edge in @edges { edge == side and @owners[at].is_empty() }
+  }
+
+  claim every at, edge in @edges {
+    if @owners[at].is_empty() { result.has(edge) }
+  }
+
   var sides = List<Edge>()
   for at, edge in @edges {
     if @owners[at].is_empty() { sides.push(edge) }

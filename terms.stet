@@ -47,6 +47,16 @@ pub spec fn are_chained_in(
   }
 }
 
+// Whether a relation says what one under test does, with a link's ends swapped or as they are.
+pub spec fn is_tested(
+  relation: Str,
+  is_swapped: Bool,
+  mirrors: [Mirror],
+  under_test: [Text],
+) -> Bool {
+  any name in under_test { are_chained(relation, name, is_swapped, mirrors) }
+}
+
 pub spec fn has_relation(links: [Link], name: Str) -> Bool {
   any link in links { link.relation == name }
 }
@@ -70,6 +80,9 @@ spec fn with_name(names: [Text], name: Text) -> [Text] {
 
 // The names, followed by each of `more` that hasn't come yet.
 pub spec fn with_names(names: [Text], more: [Text]) -> [Text] {
+  claim every name: Text { result.has(name) == (names.has(name) or more.has(name)) }
+  claim if names.all_distinct(name => name) { result.all_distinct(name => name) }
+
   last = more.last() else return names
   with_name(with_names(names, more[..more.size - 1]), last)
 }

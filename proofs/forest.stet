@@ -46,6 +46,7 @@ spec fn flipped(side: SpecSet<Text>, tree: SpecSet<Text>) -> SpecSet<Text> {
 proof fn joining_trees_makes_no_cycle(
   new: Int,
   flags: [Bool],
+  kept: [Edge],
   network: Network,
   trees: graph.UnionFind,
 ) {
@@ -55,20 +56,21 @@ proof fn joining_trees_makes_no_cycle(
     if flags[at] { is_in_one_tree(edge, trees) }
   }
 
-  require has_no_cycle(flags, network)
-  claim has_no_cycle(flags.with_item_at(new, true), network)
+  require every edge in kept { is_in_one_tree(edge, trees) }
+  require has_no_cycle(flags, kept, network)
+  claim has_no_cycle(flags.with_item_at(new, true), kept, network)
 
   more = flags.with_item_at(new, true)
   tree = tree_of(network.edges[new].from, network.members, trees)
-  prove is_only_exit(new, more, network, tree)  // The older edges each stay inside a tree.
+  prove is_only_exit(new, more, kept, network, tree)  // The older edges each stay inside a tree.
   prove every at, flag in flags {
     every side: SpecSet<Text> {
-      if flag and is_only_exit(at, flags, network, side) {
-        any mended: SpecSet<Text> { is_only_exit(at, more, network, mended) }
+      if flag and is_only_exit(at, flags, kept, network, side) {
+        any mended: SpecSet<Text> { is_only_exit(at, more, kept, network, mended) }
       }
     }
   } by {
-    prove is_only_exit(at, more, network, side)
-      or is_only_exit(at, more, network, flipped(side, tree))
+    prove is_only_exit(at, more, kept, network, side)
+      or is_only_exit(at, more, kept, network, flipped(side, tree))
   }
 }

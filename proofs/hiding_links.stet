@@ -236,7 +236,7 @@ proof fn protected_links_are_a_forest(
   is_protected: [Bool],
 ) {
   require network.is_numbering_of(links), network.groups_copies_in(links, mirrors)
-  require has_no_cycle(is_protected, network),
+  require has_no_cycle(is_protected, [], network),
     are_protected(part, links, network.edges, is_protected)
   claim is_forest(part, mirrors)
 }

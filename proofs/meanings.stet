@@ -187,3 +187,49 @@ proof fn meanings_match_chains(
   chained_share_sets(a, b, false, mirrors, relations, readings)
   chained_share_sets(a, b, true, mirrors, relations, readings)
 }
+
+// Whether `tested` has the forward reading of each of the names, and nothing else.
+spec fn are_readings_of(
+  tested: Set<Size>,
+  names: [Text],
+  relations: Map<Text, ()>,
+  readings: graph.UnionFind,
+) -> Bool {
+  (every name in names {
+    relations.position(name) is some(r) and tested.has(readings.smallest_in_set(2 * r))
+  })
+    and every reading: Size {
+      if tested.has(reading) {
+        any name in names {
+          relations.position(name) is some(r) and readings.smallest_in_set(2 * r) == reading
+        }
+      }
+    }
+}
+
+proof fn meaning_matches_tests(
+  relation: Str,
+  meaning: Meaning,
+  tested: Set<Size>,
+  mirrors: [Mirror],
+  under_test: [Text],
+  relations: Map<Text, ()>,
+  readings: graph.UnionFind,
+) {
+  require means(relation, meaning, relations, readings)
+  require are_readings_of(tested, under_test, relations, readings)
+  require every mirror in mirrors { is_joined(mirror, relations, readings) }
+  require is_justified(readings, relations.keys(), mirrors)
+  claim match_tests(relation, meaning, tested, mirrors, under_test)
+
+  prove every name in under_test {
+    relations.position(name) is some(r)
+      and (meaning.forward == readings.smallest_in_set(2 * r))
+        == are_chained(relation, name, false, mirrors)
+      and (meaning.backward == readings.smallest_in_set(2 * r))
+        == are_chained(relation, name, true, mirrors)
+  } by {
+    chained_share_sets(relation, name, false, mirrors, relations, readings)
+    chained_share_sets(relation, name, true, mirrors, relations, readings)
+  }
+}
