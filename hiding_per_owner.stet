@@ -28,9 +28,43 @@ pub fn hide_links_per_owner(
   minimum: Minimum = Minimum {},
 ) -> OwnerSplit uses nothing {
   require mirrors.size <= max_mirrors
+  claim is_permutation(result.train + result.test, links)
+  claim result.test == links.filter(link => result.test.has(link))
+  claim result.train == links.filter(link => not result.test.has(link))
+  claim every hidden in result.test {
+    every seen in result.train { not are_copies(hidden, seen, mirrors) }
+  }
+
+  claim every hidden in result.test { has_owner(hidden, mirrors, under_test) }
+  claim every group: SpecSet<Text> { is_cut_off(group, result.train) == is_cut_off(group, links) }
+  claim every member: Text {
+    if appears_in(result.test, member) {
+      owned_degree_of(member, result.train, mirrors, under_test) >= minimum.for_member(member)
+    }
+  }
+
+  // Whatever the minimum, nobody who had a link to someone else vanishes from training.
+  claim every link in links {
+    if link.from != link.to {
+      appears_in(result.train, link.from) and appears_in(result.train, link.to)
+    }
+  }
+
+  claim result.unmatched_relations == unmatched_in(links, mirrors, under_test)
+
+  // No misspelled name goes untold, and there are no false alarms or repeats.
+  claim every name: Text {
+    result.unmatched_relations.has(name)
+      == ((under_test.has(name)
+          or mirrors.any(mirror => mirror.relation == name or mirror.inverse == name))
+        and links.all(link => link.relation != name))
+  }
+
+  claim result.unmatched_relations.all_distinct(name => name)
 
   network = Network(links, mirrors, under_test)
-  is_protected = random_forest(network, network.side_edges(), edit rng)
+  sides = network.side_edges()
+  is_protected = random_forest(network, sides, edit rng)
 
   // This is a new order, as in `hide_links`. It's one order for all the links, since an owner who
   // had a whole turn first would get the last spare link of each item that they share.
@@ -39,6 +73,13 @@ pub fn hide_links_per_owner(
   (is_hidden, rooms) = choose_per_owner(network, order, is_protected, minimums, quota)
 
   (train, test) = share_out(links, network, is_hidden)
+  proof parts_are_in_order(links, mirrors, network, is_hidden, test, links.size)
+  proof originals_have_the_owners(links, mirrors, under_test, network)
+  proof training_has_owned_degrees(links, mirrors, under_test, network, is_hidden)
+  proof training_stays_connected(
+    links, mirrors, under_test, network, is_hidden, is_protected, sides,
+  )
+  proof connected_members_appear(links, train)
   shortfalls = shortfalls_of(network.members, rooms)
   OwnerSplit { train, test, shortfalls, unmatched_relations: network.unmatched_relations }
 }
@@ -55,11 +96,23 @@ fn choose_per_owner(
 ) -> (List<Bool>, List<Size>) {
   proved require is_protected.size == network.edges.size and minimums.size == network.members.size
   proved require every at in order { at < network.edges.size and network.edges[at].original == at }
+  proved require order.all_distinct(at => at)
+  claim result.0.size == network.edges.size and result.1.size == network.members.size
+  claim every at, flag in result.0 {
+    if flag { not is_protected[at] and not network.owners[at].is_empty() }
+  }
+
+  claim keeps_owned_minimums(network, result.0, minimums)
 
   var is_hidden = List.filled(network.edges.size, false), degrees = network.owned_degrees()
   var rooms: List<Size> = network.owner_flags().map(is_owner => if is_owner { quota } else { 0 })
 
-  for at in order {
+  for step, at in order {
+    invariant every later in order[step..] { not is_hidden[later] }
+    invariant every member, degree in degrees {
+      degree == kept_owned_degree(network, is_hidden, member, is_hidden.size)
+    }
+
     edge = network.edges[at]
     owners = network.owners[at]
     if owners.is_empty() or is_protected[at] { continue }
@@ -68,6 +121,7 @@ fn choose_per_owner(
       continue
     }
 
+    proof hiding_lowers_owned_degrees(network, is_hidden, at)
     is_hidden[at] = true
     degrees[edge.from] -= 1
     if edge.to == edge.from {

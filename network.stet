@@ -3,7 +3,7 @@
 import random
 import ./link { Link, Mirror, max_mirrors }
 import ./meanings { Meaning, Meanings, meanings_of }
-import ./terms { are_copies, unmatched_in }
+import ./terms { are_copies, is_tested, unmatched_in }
 
 // A link whose ends are positions in `Network.members`. `original` is the position of the first
 // link that it's a copy of, or its own position. Splits decide about originals, and copies follow.
@@ -51,6 +51,19 @@ pub spec fn Network.groups_copies_in(self, links: [Link], mirrors: [Mirror]) -> 
   }
 }
 
+// Whether an end is flagged as an owner exactly when the link, read from there, is under test.
+pub spec fn Network.flags_owners_in(
+  self,
+  links: [Link],
+  mirrors: [Mirror],
+  under_test: [Text],
+) -> Bool {
+  @owners.size == links.size and every at, link in links {
+    @owners[at].from == is_tested(link.relation, false, mirrors, under_test)
+      and @owners[at].to == is_tested(link.relation, true, mirrors, under_test)
+  }
+}
+
 // What a link says, read from its lower-numbered end. Copies have the same Fact.
 type Fact { low: Size, high: Size, reading: Size }
 
@@ -70,6 +83,7 @@ fn fact_of(from: Size, to: Size, meaning: Meaning) -> Fact {
 pub fn Network.new(links: [Link], mirrors: [Mirror], under_test: [Text] = []) -> Network {
   require mirrors.size <= max_mirrors
   claim result.is_numbering_of(links) and result.groups_copies_in(links, mirrors)
+  claim result.flags_owners_in(links, mirrors, under_test)
   claim result.unmatched_relations == unmatched_in(links, mirrors, under_test)
 
   Meanings { of_links: meanings, under_test: tested, unmatched } =
@@ -156,6 +170,9 @@ pub spec fn is_original_at(edges: [Edge], at: Int, member: Int) -> Bool {
 // Returns how many originals with an owner each member is an end of, whoever that owner is.
 pub fn Network.owned_degrees(self) -> List<Int> {
   claim result.size == @members.size
+  claim every member, degree in result {
+    degree == range_list(0, @edges.size).count(at => @is_owned_original(at, member))
+  }
 
   var degrees = List.filled(@members.size, 0)
   for at, edge in @edges {
@@ -165,6 +182,11 @@ pub fn Network.owned_degrees(self) -> List<Int> {
   }
 
   degrees
+}
+
+// Whether the edge at a position is an original that has an owner, and this member at an end.
+pub spec fn Network.is_owned_original(self, at: Int, member: Int) -> Bool {
+  is_original_at(@edges, at, member) and @owners.get(at) is some(owners) and not owners.is_empty()
 }
 
 // Returns a flag for each member, which is set if they own a link.

@@ -57,6 +57,16 @@ pub spec fn is_tested(
   any name in under_test { are_chained(relation, name, is_swapped, mirrors) }
 }
 
+// Whether a link says "`member`, a relation under test, someone", as written or through mirrors.
+pub spec fn owns(member: Str, link: Link, mirrors: [Mirror], under_test: [Text]) -> Bool {
+  (link.from == member and is_tested(link.relation, false, mirrors, under_test))
+    or (link.to == member and is_tested(link.relation, true, mirrors, under_test))
+}
+
+pub spec fn has_owner(link: Link, mirrors: [Mirror], under_test: [Text]) -> Bool {
+  owns(link.from, link, mirrors, under_test) or owns(link.to, link, mirrors, under_test)
+}
+
 pub spec fn has_relation(links: [Link], name: Str) -> Bool {
   any link in links { link.relation == name }
 }
@@ -98,6 +108,16 @@ pub spec fn degree_of(member: Str, links: [Link], mirrors: [Mirror]) -> Int {
   earlier = links[..links.size - 1]
   is_repeat = any other in earlier { are_copies(link, other, mirrors) }
   degree_of(member, earlier, mirrors) + Int(touches(link, member) and not is_repeat)
+}
+
+// How many of a member's links have an owner, whoever that is.
+pub spec fn owned_degree_of(
+  member: Str,
+  links: [Link],
+  mirrors: [Mirror],
+  under_test: [Text],
+) -> Int {
+  degree_of(member, links.filter(link => has_owner(link, mirrors, under_test)), mirrors)
 }
 
 // Whether no link leads from a member of `group` to anyone outside it. Two members are connected

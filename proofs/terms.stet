@@ -118,3 +118,41 @@ proof fn steps_add(
     steps_add(m - 1, n, next, b, c, not first, second, mirrors)
   }
 }
+
+// Whoever owns a link owns its copies too.
+pub proof fn copies_share_owners(a: Link, b: Link, mirrors: [Mirror], under_test: [Text]) {
+  require are_copies(a, b, mirrors)
+  claim every member: Text {
+    if owns(member, b, mirrors, under_test) { owns(member, a, mirrors, under_test) }
+  }
+
+  if are_chained(a.relation, b.relation, false, mirrors) {
+    chain_stays_tested(a.relation, b.relation, false, false, mirrors, under_test)
+    chain_stays_tested(a.relation, b.relation, false, true, mirrors, under_test)
+  }
+
+  if are_chained(a.relation, b.relation, true, mirrors) {
+    chain_stays_tested(a.relation, b.relation, true, false, mirrors, under_test)
+    chain_stays_tested(a.relation, b.relation, true, true, mirrors, under_test)
+  }
+}
+
+proof fn chain_stays_tested(
+  a: Str,
+  b: Str,
+  first: Bool,
+  second: Bool,
+  mirrors: [Mirror],
+  under_test: [Text],
+) {
+  require are_chained(a, b, first, mirrors)
+  claim if is_tested(b, second, mirrors, under_test) {
+    is_tested(a, first != second, mirrors, under_test)
+  }
+
+  prove every name in under_test {
+    if are_chained(b, name, second, mirrors) { are_chained(a, name, first != second, mirrors) }
+  } by {
+    chains_join(a, b, name, first, second, mirrors)
+  }
+}

@@ -1,0 +1,166 @@
+// The definitions and lemmas behind the claims in hiding_per_owner.stet. None of this is compiled.
+part of holdout
+
+spec fn describes(network: Network, links: [Link], mirrors: [Mirror], under_test: [Text]) -> Bool {
+  network.is_numbering_of(links)
+    and network.groups_copies_in(links, mirrors)
+    and network.flags_owners_in(links, mirrors, under_test)
+}
+
+proof fn originals_have_the_owners(
+  links: [Link],
+  mirrors: [Mirror],
+  under_test: [Text],
+  network: Network,
+) {
+  require describes(network, links, mirrors, under_test)
+  claim every at, edge in network.edges {
+    network.owners[at].is_empty() == network.owners[edge.original].is_empty()
+  } by {
+    original_has_the_owners(links, mirrors, under_test, network, at)
+  }
+}
+
+proof fn original_has_the_owners(
+  links: [Link],
+  mirrors: [Mirror],
+  under_test: [Text],
+  network: Network,
+  at: Int,
+) {
+  require describes(network, links, mirrors, under_test), 0 <= at < links.size
+
+  spec original = network.edges[at].original
+  claim network.owners[at].is_empty() == network.owners[original].is_empty()
+  claim every member: Text {
+    owns(member, links[at], mirrors, under_test)
+      == owns(member, links[original], mirrors, under_test)
+  }
+
+  copies_share_owners(links[at], links[original], mirrors, under_test)
+  copies_share_owners(links[original], links[at], mirrors, under_test)
+  prove has_owner(links[at], mirrors, under_test) == has_owner(links[original], mirrors, under_test)
+}
+
+proof fn training_stays_connected(
+  links: [Link],
+  mirrors: [Mirror],
+  under_test: [Text],
+  network: Network,
+  is_hidden: [Bool],
+  is_protected: [Bool],
+  sides: [Edge],
+) {
+  require describes(network, links, mirrors, under_test)
+  require every group: SpecSet<Text> { spans(is_protected, sides, network, group) }
+  require every side in sides { network.edges.has(side) and not is_gone(side, is_hidden) }
+  require every at, edge in network.edges {
+    if is_protected.get(at) == true { not is_gone(edge, is_hidden) }
+  }
+
+  claim every group: SpecSet<Text> {
+    is_cut_off(group, part_of(links, network.edges, is_hidden, false, links.size))
+      == is_cut_off(group, links)
+  }
+}
+
+// How many of the first `size` edges are originals with an owner that the member still has.
+spec fn kept_owned_degree(network: Network, is_hidden: [Bool], member: Int, size: Int) -> Int {
+  range_list(0, size)
+    .count(at => network.is_owned_original(at, member) and is_hidden.get(at) == false)
+}
+
+// Whether everyone who has lost a link still has their minimum, not counting copies or side links.
+spec fn keeps_owned_minimums(network: Network, is_hidden: [Bool], minimums: [Size]) -> Bool {
+  every member, minimum in minimums {
+    every at, flag in is_hidden {
+      if flag and is_original_at(network.edges, at, member) {
+        kept_owned_degree(network, is_hidden, member, is_hidden.size) >= minimum
+      }
+    }
+  }
+}
+
+proof fn hiding_takes_one_owned(
+  network: Network,
+  is_hidden: [Bool],
+  at: Int,
+  member: Int,
+  size: Int,
+) {
+  require 0 <= at < is_hidden.size, not is_hidden[at]
+  claim kept_owned_degree(network, is_hidden.with_item_at(at, true), member, size)
+    == kept_owned_degree(network, is_hidden, member, size)
+      - Int(at < size and network.is_owned_original(at, member))
+}
+
+proof fn hiding_lowers_owned_degrees(network: Network, is_hidden: [Bool], at: Int) {
+  require 0 <= at < is_hidden.size, not is_hidden[at]
+  claim every member in 0..network.members.size {
+    kept_owned_degree(network, is_hidden.with_item_at(at, true), member, is_hidden.size)
+      == kept_owned_degree(network, is_hidden, member, is_hidden.size)
+        - Int(network.is_owned_original(at, member))
+  } by {
+    hiding_takes_one_owned(network, is_hidden, at, member, is_hidden.size)
+  }
+}
+
+proof fn prefix_has_owned_degree(
+  links: [Link],
+  mirrors: [Mirror],
+  under_test: [Text],
+  network: Network,
+  is_hidden: [Bool],
+  member: Int,
+  size: Int,
+) {
+  require describes(network, links, mirrors, under_test)
+  require is_hidden.size == links.size, 0 <= member < network.members.size, 0 <= size <= links.size
+  claim owned_degree_of(
+    network.members[member],
+    part_of(links, network.edges, is_hidden, false, size),
+    mirrors,
+    under_test,
+  ) == kept_owned_degree(network, is_hidden, member, size)
+  decreases size
+
+  if size == 0 { return }
+  at = size - 1
+  edge = network.edges[at]
+  earlier = part_of(links, network.edges, is_hidden, false, at)
+    .filter(link => has_owner(link, mirrors, under_test))
+  now = part_of(links, network.edges, is_hidden, false, size)
+    .filter(link => has_owner(link, mirrors, under_test))
+  prefix_has_owned_degree(links, mirrors, under_test, network, is_hidden, member, at)
+  if not is_gone(edge, is_hidden) and has_owner(links[at], mirrors, under_test) {
+    prove now == earlier + [links[at]]
+    copies_share_owners(links[edge.original], links[at], mirrors, under_test)
+    prove if edge.original != at {
+      earlier.has(links[edge.original]) and are_copies(links[at], links[edge.original], mirrors)
+    }
+
+    prove (edge.original != at) == any other in earlier { are_copies(links[at], other, mirrors) }
+  } else {
+    prove now == earlier
+  }
+}
+
+proof fn training_has_owned_degrees(
+  links: [Link],
+  mirrors: [Mirror],
+  under_test: [Text],
+  network: Network,
+  is_hidden: [Bool],
+) {
+  require describes(network, links, mirrors, under_test), is_hidden.size == links.size
+  claim every member, name in network.members {
+    owned_degree_of(
+      name,
+      part_of(links, network.edges, is_hidden, false, links.size),
+      mirrors,
+      under_test,
+    ) == kept_owned_degree(network, is_hidden, member, links.size)
+  } by {
+    prefix_has_owned_degree(links, mirrors, under_test, network, is_hidden, member, links.size)
+  }
+}
