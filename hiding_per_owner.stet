@@ -50,6 +50,22 @@ pub fn hide_links_per_owner(
     }
   }
 
+  claim every member: Text {
+    number_owned(member, result.test, mirrors, under_test) <= quota
+  }
+
+  claim every member: Text {
+    result.shortfalls.has(member)
+      == (links.any(link => owns(member, link, mirrors, under_test))
+        and number_owned(member, result.test, mirrors, under_test) < quota)
+  }
+
+  claim every owner, shortfall in result.shortfalls {
+    number_owned(owner, result.test, mirrors, under_test) + shortfall == quota
+  }
+
+  claim result.shortfalls.keys() == members_in(links).filter(name => result.shortfalls.has(name))
+
   claim result.unmatched_relations == unmatched_in(links, mirrors, under_test)
 
   // No misspelled name goes untold, and there are no false alarms or repeats.
@@ -75,12 +91,15 @@ pub fn hide_links_per_owner(
   (train, test) = share_out(links, network, is_hidden)
   proof parts_are_in_order(links, mirrors, network, is_hidden, test, links.size)
   proof originals_have_the_owners(links, mirrors, under_test, network)
-  proof training_has_owned_degrees(links, mirrors, under_test, network, is_hidden)
+  proof training_keeps_minimums(links, mirrors, under_test, network, is_hidden, minimum, minimums)
   proof training_stays_connected(
     links, mirrors, under_test, network, is_hidden, is_protected, sides,
   )
   proof connected_members_appear(links, train)
   shortfalls = shortfalls_of(network.members, rooms)
+  proof shortfalls_are_exact(
+    links, mirrors, under_test, network, is_hidden, rooms, quota, shortfalls,
+  )
   OwnerSplit { train, test, shortfalls, unmatched_relations: network.unmatched_relations }
 }
 
@@ -103,12 +122,14 @@ fn choose_per_owner(
   }
 
   claim keeps_owned_minimums(network, result.0, minimums)
+  claim are_rooms(result.1, network, result.0, quota)
 
   var is_hidden = List.filled(network.edges.size, false), degrees = network.owned_degrees()
   var rooms: List<Size> = network.owner_flags().map(is_owner => if is_owner { quota } else { 0 })
 
   for step, at in order {
     invariant every later in order[step..] { not is_hidden[later] }
+    invariant are_rooms(rooms, network, is_hidden, quota)
     invariant every member, degree in degrees {
       degree == kept_owned_degree(network, is_hidden, member, is_hidden.size)
     }
@@ -122,6 +143,7 @@ fn choose_per_owner(
     }
 
     proof hiding_lowers_owned_degrees(network, is_hidden, at)
+    proof hiding_uses_quotas(network, is_hidden, at)
     is_hidden[at] = true
     degrees[edge.from] -= 1
     if edge.to == edge.from {
@@ -138,12 +160,18 @@ fn choose_per_owner(
 
 // Returns the members who have room left, each with how much.
 fn shortfalls_of(members: [Text], rooms: [Size]) -> Map<Text, Size> {
-  proved require rooms.size == members.size
+  proved require rooms.size == members.size and members.all_distinct(member => member)
+  claim reports(result, members, rooms)
+  claim result.keys() == members.filter(member => result.has(member))
 
   var shortfalls = Map<Text, Size>()
   for at, member in members {
+    invariant reports(shortfalls, members[..at], rooms)
+    invariant shortfalls.keys() == members[..at].filter(done => has_room(done, members, rooms))
+
     if rooms[at] > 0 { shortfalls[member] = rooms[at] }
   }
 
+  prove every member in members { shortfalls.has(member) == has_room(member, members, rooms) }
   shortfalls
 }

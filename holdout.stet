@@ -19,7 +19,8 @@ import ./link as declared
 import ./network { Edge, Network, is_original_at }
 import ./terms {
   appears_in, are_copies, connected_members_appear, copies_share_owners, degree_of, has_owner,
-  is_cut_off, is_forest, new_ends, owned_degree_of, owns, touches, unmatched_in,
+  is_cut_off, is_forest, members_in, new_ends, number_owned, owned_degree_of, owns, touches,
+  unmatched_in,
 }
 
 pub type Link = declared.Link

@@ -3,7 +3,7 @@
 import random
 import ./link { Link, Mirror, max_mirrors }
 import ./meanings { Meaning, Meanings, meanings_of }
-import ./terms { are_copies, is_tested, unmatched_in }
+import ./terms { are_copies, is_tested, members_in, unmatched_in }
 
 // A link whose ends are positions in `Network.members`. `original` is the position of the first
 // link that it's a copy of, or its own position. Splits decide about originals, and copies follow.
@@ -83,6 +83,7 @@ fn fact_of(from: Size, to: Size, meaning: Meaning) -> Fact {
 pub fn Network.new(links: [Link], mirrors: [Mirror], under_test: [Text] = []) -> Network {
   require mirrors.size <= max_mirrors
   claim result.is_numbering_of(links) and result.groups_copies_in(links, mirrors)
+  claim result.members == members_in(links)
   claim result.flags_owners_in(links, mirrors, under_test)
   claim result.unmatched_relations == unmatched_in(links, mirrors, under_test)
 
@@ -91,6 +92,7 @@ pub fn Network.new(links: [Link], mirrors: [Mirror], under_test: [Text] = []) ->
   var members = Map<Text, ()>(), originals = Map<Fact, Size>(), edges = List<Edge>()
   for at, link in links {
     invariant edges.size == at
+    invariant members.keys() == members_in(links[..at])
     invariant every i, edge in edges {
       members.position(links[i].from) == edge.from and members.position(links[i].to) == edge.to
     }
@@ -192,14 +194,28 @@ pub spec fn Network.is_owned_original(self, at: Int, member: Int) -> Bool {
 // Returns a flag for each member, which is set if they own a link.
 pub fn Network.owner_flags(self) -> List<Bool> {
   claim result.size == @members.size
+  claim every member, flag in result { flag == @owns_any(member, @edges.size) }
 
   var is_owner = List.filled(@members.size, false)
   for at, edge in @edges {
+    invariant every member, flag in is_owner { flag == @owns_any(member, at) }
+
     if @owners[at].from { is_owner[edge.from] = true }
     if @owners[at].to { is_owner[edge.to] = true }
   }
 
   is_owner
+}
+
+// Whether a member owns any of the first `size` edges.
+pub spec fn Network.owns_any(self, member: Int, size: Int) -> Bool {
+  any at in 0..size { @is_owned_by(at, member) }
+}
+
+pub spec fn Network.is_owned_by(self, at: Int, member: Int) -> Bool {
+  @edges.get(at) is some(edge)
+    and @owners.get(at) is some(owners)
+    and ((owners.from and edge.from == member) or (owners.to and edge.to == member))
 }
 
 // Returns the edges that nobody owns.

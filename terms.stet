@@ -88,6 +88,12 @@ spec fn with_name(names: [Text], name: Text) -> [Text] {
   if names.has(name) { names } else { names + [name] }
 }
 
+// The members in the order that they first appear, with a link's start before its end.
+pub spec fn members_in(links: [Link]) -> [Text] {
+  link = links.last() else return []
+  with_name(with_name(members_in(links[..links.size - 1]), link.from), link.to)
+}
+
 // The names, followed by each of `more` that hasn't come yet.
 pub spec fn with_names(names: [Text], more: [Text]) -> [Text] {
   claim every name: Text { result.has(name) == (names.has(name) or more.has(name)) }
@@ -118,6 +124,11 @@ pub spec fn owned_degree_of(
   under_test: [Text],
 ) -> Int {
   degree_of(member, links.filter(link => has_owner(link, mirrors, under_test)), mirrors)
+}
+
+// How many of the links a member owns. A link and its copies count as one.
+pub spec fn number_owned(member: Str, links: [Link], mirrors: [Mirror], under_test: [Text]) -> Int {
+  degree_of(member, links.filter(link => owns(member, link, mirrors, under_test)), mirrors)
 }
 
 // Whether no link leads from a member of `group` to anyone outside it. Two members are connected

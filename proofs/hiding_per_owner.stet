@@ -164,3 +164,171 @@ proof fn training_has_owned_degrees(
     prefix_has_owned_degree(links, mirrors, under_test, network, is_hidden, member, links.size)
   }
 }
+
+proof fn training_keeps_minimums(
+  links: [Link],
+  mirrors: [Mirror],
+  under_test: [Text],
+  network: Network,
+  is_hidden: [Bool],
+  minimum: Minimum,
+  minimums: [Size],
+) {
+  require describes(network, links, mirrors, under_test), is_hidden.size == links.size
+  require minimums.size == network.members.size, keeps_owned_minimums(network, is_hidden, minimums)
+  require every member, name in network.members { minimums[member] == minimum.for_member(name) }
+
+  spec train = part_of(links, network.edges, is_hidden, false, links.size)
+  claim every name: Text {
+    if appears_in(part_of(links, network.edges, is_hidden, true, links.size), name) {
+      owned_degree_of(name, train, mirrors, under_test) >= minimum.for_member(name)
+    }
+  }
+
+  training_has_owned_degrees(links, mirrors, under_test, network, is_hidden)
+}
+
+// How many of the first `size` edges are hidden originals that the member owns.
+spec fn quota_used(network: Network, is_hidden: [Bool], member: Int, size: Int) -> Int {
+  range_list(0, size).count(at => uses_quota(network, at, member) and is_hidden.get(at) == true)
+}
+
+spec fn uses_quota(network: Network, at: Int, member: Int) -> Bool {
+  is_original_at(network.edges, at, member) and network.is_owned_by(at, member)
+}
+
+// Whether each owner's room is what's left of their quota, and the other members have none.
+spec fn are_rooms(rooms: [Size], network: Network, is_hidden: [Bool], quota: Int) -> Bool {
+  every member, room in rooms {
+    room + quota_used(network, is_hidden, member, is_hidden.size)
+      == if network.owns_any(member, network.edges.size) { quota } else { 0 }
+  }
+}
+
+proof fn hiding_uses_one(network: Network, is_hidden: [Bool], at: Int, member: Int, size: Int) {
+  require 0 <= at < is_hidden.size, not is_hidden[at]
+  claim quota_used(network, is_hidden.with_item_at(at, true), member, size)
+    == quota_used(network, is_hidden, member, size)
+      + Int(at < size and uses_quota(network, at, member))
+}
+
+proof fn hiding_uses_quotas(network: Network, is_hidden: [Bool], at: Int) {
+  require 0 <= at < is_hidden.size, not is_hidden[at]
+  claim every member in 0..network.members.size {
+    quota_used(network, is_hidden.with_item_at(at, true), member, is_hidden.size)
+      == quota_used(network, is_hidden, member, is_hidden.size)
+        + Int(uses_quota(network, at, member))
+  } by {
+    hiding_uses_one(network, is_hidden, at, member, is_hidden.size)
+  }
+}
+
+proof fn prefix_has_quota_used(
+  links: [Link],
+  mirrors: [Mirror],
+  under_test: [Text],
+  network: Network,
+  is_hidden: [Bool],
+  member: Int,
+  size: Int,
+) {
+  require describes(network, links, mirrors, under_test)
+  require is_hidden.size == links.size, 0 <= member < network.members.size, 0 <= size <= links.size
+  claim number_owned(
+    network.members[member],
+    part_of(links, network.edges, is_hidden, true, size),
+    mirrors,
+    under_test,
+  ) == quota_used(network, is_hidden, member, size)
+  decreases size
+
+  if size == 0 { return }
+  at = size - 1
+  edge = network.edges[at]
+  name = network.members[member]
+  earlier = part_of(links, network.edges, is_hidden, true, at)
+    .filter(link => owns(name, link, mirrors, under_test))
+  now = part_of(links, network.edges, is_hidden, true, size)
+    .filter(link => owns(name, link, mirrors, under_test))
+  prefix_has_quota_used(links, mirrors, under_test, network, is_hidden, member, at)
+  prove owns(name, links[at], mirrors, under_test) == network.is_owned_by(at, member)
+  if is_gone(edge, is_hidden) and owns(name, links[at], mirrors, under_test) {
+    prove now == earlier + [links[at]]
+    original_has_the_owners(links, mirrors, under_test, network, at)
+    prove if edge.original != at {
+      earlier.has(links[edge.original]) and are_copies(links[at], links[edge.original], mirrors)
+    }
+
+    prove (edge.original != at) == any other in earlier { are_copies(links[at], other, mirrors) }
+  } else {
+    prove now == earlier
+  }
+}
+
+spec fn has_room(name: Str, members: [Text], rooms: [Size]) -> Bool {
+  any at, member in members { member == name and rooms.get(at) is some(room) and room > 0 }
+}
+
+// Whether the shortfalls are just those of the members who have room left.
+spec fn reports(shortfalls: Map<Text, Size>, members: [Text], rooms: [Size]) -> Bool {
+  (every name: Text {
+    if shortfalls.has(name) { members.has(name) }
+  })
+    and every at, name in members {
+      rooms.get(at) is some(room)
+        and if room > 0 { shortfalls.get(name) == room } else { not shortfalls.has(name) }
+    }
+}
+
+// Whether a member has kept within the quota, and is reported just if they own a link and fell
+// short.
+spec fn is_reported_exactly(
+  name: Text,
+  shortfalls: Map<Text, Size>,
+  links: [Link],
+  test: [Link],
+  mirrors: [Mirror],
+  under_test: [Text],
+  quota: Int,
+) -> Bool {
+  room = quota - number_owned(name, test, mirrors, under_test)
+  is_short = room > 0 and links.any(link => owns(name, link, mirrors, under_test))
+  room >= 0
+    and if is_short {
+      shortfalls.get(name) is some(told) and told == room
+    } else {
+      not shortfalls.has(name)
+    }
+}
+
+proof fn shortfalls_are_exact(
+  links: [Link],
+  mirrors: [Mirror],
+  under_test: [Text],
+  network: Network,
+  is_hidden: [Bool],
+  rooms: [Size],
+  quota: Size,
+  shortfalls: Map<Text, Size>,
+) {
+  require describes(network, links, mirrors, under_test)
+  require is_hidden.size == links.size, rooms.size == network.members.size
+  require are_rooms(rooms, network, is_hidden, quota), reports(shortfalls, network.members, rooms)
+
+  spec test = part_of(links, network.edges, is_hidden, true, links.size)
+  claim every name: Text {
+    is_reported_exactly(name, shortfalls, links, test, mirrors, under_test, quota)
+  } by {
+    if network.members.find(name) is some(member) {
+      prefix_has_quota_used(links, mirrors, under_test, network, is_hidden, member, links.size)
+      prove every at, link in links {
+        owns(name, link, mirrors, under_test) == network.is_owned_by(at, member)
+      }
+
+      prove links.any(link => owns(name, link, mirrors, under_test))
+        == network.owns_any(member, links.size)
+    } else {
+      prove test.filter(link => owns(name, link, mirrors, under_test)).size == 0
+    }
+  }
+}
