@@ -16,6 +16,23 @@ pub data OwnerSplit {
   unmatched_relations: List<Text>,
 }
 
+// The owned links in training that neither a quota nor a minimum keeps there. All their owners fell
+// short, and both their ends have more links than their minimum.
+pub spec fn OwnerSplit.spare_links(
+  self,
+  mirrors: [Mirror],
+  under_test: [Text],
+  minimum: Minimum,
+) -> [Link] {
+  @train.filter(link => {
+    has_owner(link, mirrors, under_test)
+      and (@shortfalls.has(link.from) or not owns(link.from, link, mirrors, under_test))
+      and (@shortfalls.has(link.to) or not owns(link.to, link, mirrors, under_test))
+      and owned_degree_of(link.from, @train, mirrors, under_test) > minimum.for_member(link.from)
+      and owned_degree_of(link.to, @train, mirrors, under_test) > minimum.for_member(link.to)
+  })
+}
+
 // Hides up to `quota` random links of each owner. Duplicates and mirrors go along with a link, and
 // they all count as one. A side link, which nobody owns, stays in training and counts toward no
 // minimum. Members who were connected still are, and both ends of a link keep their minimum.
@@ -66,6 +83,13 @@ pub fn hide_links_per_owner(
 
   claim result.shortfalls.keys() == members_in(links).filter(name => result.shortfalls.has(name))
 
+  // An owner only falls short once the spare links are a forest that side links couldn't replace.
+  claim is_forest_beside(
+    result.spare_links(mirrors, under_test, minimum),
+    links.filter(link => not has_owner(link, mirrors, under_test)),
+    mirrors,
+  )
+
   claim result.unmatched_relations == unmatched_in(links, mirrors, under_test)
 
   // No misspelled name goes untold, and there are no false alarms or repeats.
@@ -100,7 +124,22 @@ pub fn hide_links_per_owner(
   proof shortfalls_are_exact(
     links, mirrors, under_test, network, is_hidden, rooms, quota, shortfalls,
   )
-  OwnerSplit { train, test, shortfalls, unmatched_relations: network.unmatched_relations }
+  spec whole_network = network  // The report is about to be moved out of it.
+  split = OwnerSplit { train, test, shortfalls, unmatched_relations: network.unmatched_relations }
+  proof spare_owned_links_are_protected(
+    split, links, mirrors, under_test, minimum, whole_network, is_hidden, is_protected, minimums,
+    rooms,
+  )
+  proof protected_links_bridge_sides(
+    split.spare_links(mirrors, under_test, minimum),
+    links,
+    mirrors,
+    under_test,
+    whole_network,
+    is_protected,
+    sides,
+  )
+  split
 }
 
 // Goes through the originals in `order`, and hides each one that's eligible and that its owners
@@ -123,6 +162,9 @@ fn choose_per_owner(
 
   claim keeps_owned_minimums(network, result.0, minimums)
   claim are_rooms(result.1, network, result.0, quota)
+  claim every at in order {
+    result.0[at] or is_protected[at] or has_to_stay(at, network, result.0, minimums, result.1)
+  }
 
   var is_hidden = List.filled(network.edges.size, false), degrees = network.owned_degrees()
   var rooms: List<Size> = network.owner_flags().map(is_owner => if is_owner { quota } else { 0 })
@@ -132,6 +174,13 @@ fn choose_per_owner(
     invariant are_rooms(rooms, network, is_hidden, quota)
     invariant every member, degree in degrees {
       degree == kept_owned_degree(network, is_hidden, member, is_hidden.size)
+    }
+
+    // Degrees and rooms only fall, so a link that was passed over stays so.
+    invariant every done in order[..step] {
+      is_hidden[done]
+        or is_protected[done]
+        or has_to_stay(done, network, is_hidden, minimums, rooms)
     }
 
     edge = network.edges[at]

@@ -145,6 +145,15 @@ pub spec fn is_forest(links: [Link], mirrors: [Mirror]) -> Bool {
   }
 }
 
+// Whether none of the links is on a cycle, even one that runs through `others` too.
+pub spec fn is_forest_beside(links: [Link], others: [Link], mirrors: [Mirror]) -> Bool {
+  every link in links {
+    any side: SpecSet<Text> {
+      crosses_alone(link, side, links, mirrors) and is_cut_off(side, others)
+    }
+  }
+}
+
 pub spec fn crosses_alone(
   link: Link,
   side: SpecSet<Text>,

@@ -332,3 +332,96 @@ proof fn shortfalls_are_exact(
     }
   }
 }
+
+// Whether an original has no owner, an owner with no room, or an end with no link to spare.
+spec fn has_to_stay(
+  at: Int,
+  network: Network,
+  is_hidden: [Bool],
+  minimums: [Size],
+  rooms: [Size],
+) -> Bool {
+  edge = network.edges.get(at) else return false
+  owners = network.owners.get(at) else return false
+  owners.is_empty()
+    or (owners.from and rooms.get(edge.from) == 0)
+    or (owners.to and rooms.get(edge.to) == 0)
+    or (minimums.get(edge.from) is some(minimum)
+      and kept_owned_degree(network, is_hidden, edge.from, is_hidden.size) <= minimum)
+    or (minimums.get(edge.to) is some(minimum)
+      and kept_owned_degree(network, is_hidden, edge.to, is_hidden.size) <= minimum)
+}
+
+proof fn spare_owned_links_are_protected(
+  split: OwnerSplit,
+  links: [Link],
+  mirrors: [Mirror],
+  under_test: [Text],
+  minimum: Minimum,
+  network: Network,
+  is_hidden: [Bool],
+  is_protected: [Bool],
+  minimums: [Size],
+  rooms: [Size],
+) {
+  require describes(network, links, mirrors, under_test)
+  require is_hidden.size == links.size, is_protected.size == links.size
+  require minimums.size == network.members.size
+  require every member, name in network.members { minimums[member] == minimum.for_member(name) }
+  require split.train == part_of(links, network.edges, is_hidden, false, links.size)
+  require reports(split.shortfalls, network.members, rooms)
+  require every at, edge in network.edges {
+    if edge.original == at {
+      is_hidden[at] or is_protected[at] or has_to_stay(at, network, is_hidden, minimums, rooms)
+    }
+  }
+
+  spec spare = split.spare_links(mirrors, under_test, minimum)
+  claim are_protected(spare, links, network.edges, is_protected)
+
+  training_has_owned_degrees(links, mirrors, under_test, network, is_hidden)
+  prove every at, edge in network.edges {
+    if not is_gone(edge, is_hidden) and spare.has(links[at]) { is_protected[edge.original] }
+  } by {
+    original_has_the_owners(links, mirrors, under_test, network, at)
+    first = links[edge.original]
+    prove if network.owners[edge.original].from {
+      owns(first.from, first, mirrors, under_test) and split.shortfalls.has(first.from)
+    }
+
+    prove if network.owners[edge.original].to {
+      owns(first.to, first, mirrors, under_test) and split.shortfalls.has(first.to)
+    }
+
+    prove not has_to_stay(edge.original, network, is_hidden, minimums, rooms)
+  }
+}
+
+proof fn protected_links_bridge_sides(
+  part: [Link],
+  links: [Link],
+  mirrors: [Mirror],
+  under_test: [Text],
+  network: Network,
+  is_protected: [Bool],
+  sides: [Edge],
+) {
+  require describes(network, links, mirrors, under_test)
+  require every at, edge in network.edges {
+    if network.owners[at].is_empty() { sides.has(edge) }
+  }
+
+  require has_no_cycle(is_protected, sides, network)
+  require are_protected(part, links, network.edges, is_protected)
+
+  spec side_links = links.filter(link => not has_owner(link, mirrors, under_test))
+  claim is_forest_beside(part, side_links, mirrors)
+
+  prove every at, edge in network.edges {
+    every group: SpecSet<Text> {
+      if is_only_exit(edge.original, is_protected, sides, network, group) {
+        crosses_alone(links[at], group, part, mirrors) and is_cut_off(group, side_links)
+      }
+    }
+  }
+}
