@@ -2,7 +2,8 @@
 Splits a network's links into a part to train on and a part to test predictions against. A careless
 split strands members, or leaves the reverse of a hidden link in plain view. This one protects a
 random spanning forest, and hides each link along with its duplicates and mirrors. It can also hide
-whole members, to test predictions about newcomers.
+a few links of each member, to score a recommender user by user, or whole members, to test
+predictions about newcomers.
 
 Add it to your program with `stet add PATH/TO/THIS/FOLDER graphs/holdout`, and then:
 
@@ -63,6 +64,63 @@ recommender.
   minimum above 1, the forest can hold many links that could have gone, and on a large network other
   random numbers help only a little.
 
+## Hiding a few links of each member
+`hide_links_per_owner(links, mirrors, under_test, quota, edit rng, minimum)` returns `train`,
+`test`, `shortfalls` and `unmatched_relations`. This hides one purchase of each user, and then
+another from that training part for validation:
+
+```stet
+import graphs/holdout { Link }
+import random
+
+fn main() {
+  var links = List<Link>()
+  for item in ["tea", "jam", "ham", "pie"] {
+    links.push(Link(item, "tagged", "food"))
+    for user in ["ann", "bo", "cy"] { links.push(Link(user, "bought", item)) }
+  }
+
+  links.push(Link("di", "bought", "tea"))
+  links.push(Link("di", "bought", "jam"))
+  var rng = random.new(7)
+
+  final = holdout.hide_links_per_owner(links, [], ["bought"], 1, edit rng)
+  tuning = holdout.hide_links_per_owner(final.train, [], ["bought"], 1, edit rng)
+  show("test", final)
+  show("validation", tuning)
+  Console.print("{tuning.train.size} of {links.size} links are left to train on")
+}
+
+fn show(part: Str, split: holdout.OwnerSplit) {
+  Console.print("{part}: {split.test.map(link => "{link.from}'s {link.to}").join(", ")}")
+  for user, shortfall in split.shortfalls { Console.print("  {user} is short by {shortfall}") }
+  for name in split.unmatched_relations { Console.print("  no link has the relation \"{name}\"") }
+}
+```
+```text
+test: bo's jam, cy's ham, ann's pie, di's tea
+validation: cy's tea, ann's jam, bo's ham
+  di is short by 1
+11 of 18 links are left to train on
+```
+- A member *owns* a link that says "that member, a relation under test, someone", as written or
+  through any chain of mirrors. If "bought" is under test and mirrors "bought by", ann owns "tea
+  bought by ann". Both ends own a link of a symmetric relation under test.
+- A link that nobody owns, like the tags here, is a *side link*. It stays in training, and the
+  forest takes all the side links that it can before any owned link.
+- `quota` counts a link with its duplicates and mirrors as one. A link uses the quota of each of its
+  owners, and is hidden only if they all have room.
+- `minimum` is given as for `hide_links`, and holds at both ends of a link, owner or not. But side
+  links don't count toward it, so an item with eight tags and one sale keeps that sale unless its
+  minimum is 0. Links that others own do count, so a member with followers can lose their last
+  "follows" link.
+- Check `shortfalls`, which maps each owner who fell short to how far, in the order that members
+  first appear in your links. It includes those who never had enough links. It leaves out anyone who
+  owns none of the links passed in, even if an earlier split took their last. As with `hide_links`,
+  another forest or order might have done better.
+- Check `unmatched_relations`. After the mirrors' names, it lists the relations under test that no
+  link has. A misspelled one has no owners, so `shortfalls` won't show it.
+
 ## Hiding members
 `hide_members(links, target, edit rng)` picks members at random, and
 `hide_named_members(links, Set.of(["ann", "bo"]))` hides those that you name. What's left may be
@@ -90,20 +148,30 @@ that the claims use. A link's *copies* are its duplicates and mirrors, even by a
 - `Link(…)`, `Mirror(…)` and `Mirror.symmetric` keep names as you give them, even empty ones, and
   names are compared byte for byte.
 - The parts together are exactly the links that you passed in, and each keeps their order.
-- When links are hidden:
+- When links are hidden, up to a target or per owner:
   - No test link has a copy in training.
   - Members who were connected, in either direction, are still connected in training. So anyone who
     had a link to someone else still appears there, whatever their minimum.
   - A member who loses a link has at least their minimum of links in `train`, counting a link and
-    all its copies as one.
+    all its copies as one. In a split per owner, that's without side links.
+  - `unmatched_relations` has every name that's in a mirror or under test and that no link has as
+    its relation, and no other. Each comes once, where it's first given: the mirrors come first,
+    each with its relation before its inverse. So the seed, the target, the quota and the minimum
+    make no difference to it.
+- With a target:
   - The size of `test` and the shortfall add up to the target, which is never passed.
   - It falls short only when nothing but a forest is left to spare. Set aside the training links
     that have too many copies to fit in the shortfall, and those with an end that has no more than
     its minimum, and the rest form no cycle. That doesn't make the shortfall the least possible,
     since another forest or order may do better.
-  - `unmatched_relations` has every name that a mirror gives and no link has as its relation, and no
-    other. Each comes once, in the order that the mirrors first give it, with a mirror's relation
-    before its inverse. So the seed, the target and the minimum make no difference to it.
+- Per owner:
+  - No side link is hidden, and nobody owns more of the test links than the quota, counting a link
+    and all its copies as one.
+  - `shortfalls` has just the owners who got fewer than the quota, each with how many fewer, in the
+    order that members first appear.
+  - Owners fall short only when nothing but a forest is left to spare. Of the owned links in
+    training, set aside those with an owner whose quota is full, and those with an end that has no
+    more than its minimum. The rest form no cycle, even with the help of side links.
 - When members are hidden:
   - No newcomer appears in training, each link's part is set by how many of its ends are new, and
     `stranded` is exact.
@@ -111,18 +179,21 @@ that the claims use. A link's *copies* are its duplicates and mirrors, even by a
     everyone is hidden, and a named one hides just the names that are in some link.
 
 ## What's checked at run time
-`hide_links` panics if it's given more than `max_mirrors` mirrors.
+`hide_links` and `hide_links_per_owner` panic if they're given more than `max_mirrors` mirrors.
 
 ## What's only tested
 - Which links are hidden. It matches a plain model that shuffles the distinct links once for the
   forest, and again for the order to try them in. So copies change neither a link's chance of being
   in the forest nor how early it's tried, and a small target doesn't favor links on short cycles.
-- The report changes no split. That model takes no account of it, and gives the same parts and
-  leaves the generator in the same state.
+  A split per owner has such a model too. There a link's place and its copies don't change how often
+  it's hidden, and two owners who compete for an item's last spare link each get it half the time.
+- The report changes no split. Those models take no account of it, and give the same parts and
+  leave the generator in the same state.
 - Each member, and each pair of members, is hidden as often as another. A member's number of links
   makes no difference.
 - A seed repeats its split, the next call with the same generator draws afresh, and the usual
   minimum is 1.
 - Splits of a million links, and with a million mirrors, finish with the right counts, and those
-  with a million mirrors give the right report.
-- Adding the package warns of no unproved guard, and the example above prints what it shows.
+  with a million mirrors give the right report. That includes a split per owner in which one member
+  owns every link, and 10,000 relations are under test.
+- Adding the package warns of no unproved guard, and the examples above print what they show.

@@ -1,5 +1,5 @@
 #!/bin/sh
-# Adds the package to a new program, as a user would, and runs the README's example there.
+# Adds the package to a new program, as a user would, and runs the README's examples there.
 # `stet add` can warn of a guard even though `stet prove` passes, since it searches more briefly.
 set -eu
 
@@ -7,9 +7,12 @@ package=$PWD
 scratch=$(mktemp -d)
 trap 'rm -rf "$scratch"' EXIT
 
-# Prints the README's block of code in the given language.
+# Given a language and a number, prints that one of the README's blocks of code in that language.
 readme_block() {
-  sed -n '/^```'"$1"'$/,/^```$/p' "$package/README.md" | grep -v '^```'
+  awk -v fence='```'"$1" -v number="$2" '
+    /^```/ { inside = ($0 == fence && ++seen == number); next }
+    inside
+  ' "$package/README.md"
 }
 
 stet new "$scratch/app" tool empty
@@ -20,6 +23,8 @@ then
   exit 1
 fi
 
-readme_block stet > src/main.stet
-stet run > ../printed
-readme_block text | diff - ../printed
+for number in 1 2; do
+  readme_block stet "$number" > src/main.stet
+  stet run > ../printed
+  readme_block text "$number" | diff - ../printed
+done
