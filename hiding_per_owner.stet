@@ -171,10 +171,12 @@ fn choose_per_owner(
 
   for step, at in order {
     invariant every later in order[step..] { not is_hidden[later] }
-    invariant are_rooms(rooms, network, is_hidden, quota)
     invariant every member, degree in degrees {
       degree == kept_owned_degree(network, is_hidden, member, is_hidden.size)
     }
+
+    // An owner's room and their hidden links add up to the quota, so it's never passed.
+    invariant are_rooms(rooms, network, is_hidden, quota)
 
     // Degrees and rooms only fall, so a link that was passed over stays so.
     invariant every done in order[..step] {
@@ -215,7 +217,6 @@ fn shortfalls_of(members: [Text], rooms: [Size]) -> Map<Text, Size> {
 
   var shortfalls = Map<Text, Size>()
   for at, member in members {
-    invariant reports(shortfalls, members[..at], rooms)
     invariant shortfalls.keys() == members[..at].filter(done => has_room(done, members, rooms))
 
     if rooms[at] > 0 { shortfalls[member] = rooms[at] }

@@ -198,8 +198,6 @@ pub fn Network.owner_flags(self) -> List<Bool> {
 
   var is_owner = List.filled(@members.size, false)
   for at, edge in @edges {
-    invariant every member, flag in is_owner { flag == @owns_any(member, at) }
-
     if @owners[at].from { is_owner[edge.from] = true }
     if @owners[at].to { is_owner[edge.to] = true }
   }

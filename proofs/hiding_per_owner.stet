@@ -133,7 +133,6 @@ proof fn prefix_has_owned_degree(
     .filter(link => has_owner(link, mirrors, under_test))
   prefix_has_owned_degree(links, mirrors, under_test, network, is_hidden, member, at)
   if not is_gone(edge, is_hidden) and has_owner(links[at], mirrors, under_test) {
-    prove now == earlier + [links[at]]
     copies_share_owners(links[edge.original], links[at], mirrors, under_test)
     prove if edge.original != at {
       earlier.has(links[edge.original]) and are_copies(links[at], links[edge.original], mirrors)
@@ -321,10 +320,6 @@ proof fn shortfalls_are_exact(
   } by {
     if network.members.find(name) is some(member) {
       prefix_has_quota_used(links, mirrors, under_test, network, is_hidden, member, links.size)
-      prove every at, link in links {
-        owns(name, link, mirrors, under_test) == network.is_owned_by(at, member)
-      }
-
       prove links.any(link => owns(name, link, mirrors, under_test))
         == network.owns_any(member, links.size)
     } else {
