@@ -10,7 +10,7 @@ None.
 4. When only links are hidden, nobody who loses a link is left with fewer than their minimum.
 5. Where I give a target, I never get more, and I'm told exactly how far short the split fell. It
    falls short only when every link that's left is in the forest, is needed for a minimum or doesn't
-   fit.
+   fit. With whole pairs, that goes for every pair that's left.
 6. A hidden member appears nowhere in training, and each of their links is sorted by whether one
    end or both are new.
 7. The same input and the same random numbers give the same split.
@@ -22,6 +22,10 @@ None.
 11. No owner's quota is passed, and I'm told exactly who fell short and by how much. An owner falls
     short only when each link that they still own is in the forest, is needed for a minimum or would
     pass its other owner's quota.
+12. With whole pairs, no two members have a link between them in the test part and another in
+    training. A pair is all the links between the same two members, whatever their relation and
+    direction. All of a member's links to themselves are one pair.
+13. Without whole pairs, a seed gives the split that it gave before there was such an option.
 
 ## Other rules
 - Names of members and relations are compared byte for byte, and any text is a name, even an empty
@@ -47,8 +51,13 @@ None.
 - With a quota, neither a link's place in the list nor its number of copies changes its chance.
   Links take turns at random, and owners don't, so being listed first gives an owner no advantage.
 - Only hidden members are new. The stranded, whose links all lead to them, are listed apart.
-- Links between the same two members are separate unless they're duplicates or mirrors, so "ann
-  likes bo" may be hidden while "ann knows bo" stays.
+- Without whole pairs, links between the same two members are separate unless they're duplicates or
+  mirrors, so "ann likes bo" may be hidden while "ann knows bo" stays. Only the split with a target
+  of links has that option.
+- With whole pairs, the target, the shortfall and a minimum still count links, and not pairs. A pair
+  stays if all its links don't fit, or if losing them all would leave an end below its minimum.
+- With whole pairs, the forest is made of pairs. Each pair gets one turn to join it and one to be
+  hidden, however many links it has.
 - A link from a member to themselves is never in the forest, and has both ends new if they're
   hidden. A member with no other kind of link can vanish from training if their minimum is 0.
 - A member exists only through their links. A minimum for a name that no link has is accepted.
