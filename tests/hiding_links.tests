@@ -69,6 +69,30 @@ test "a seed repeats its split, and the next draw gives another" {
   expect first != holdout.hide_links(model.clique(8), [], 9, edit rng)
 }
 
+// These were recorded before there was an option to hide whole pairs. A model could drift along
+// with the code, and they can't.
+test "a seed gives the split that it always has" {
+  var links = List<Link>()
+  for buyer in ["ann", "bo", "cy"] {
+    for item in ["tea", "jam", "ham"] {
+      links.push(Link(buyer, "viewed", item))
+      links.push(Link(buyer, "bought", item))
+      links.push(Link(item, "sold to", buyer))
+    }
+  }
+
+  recorded: List<List<Int>> = [
+    [0, 1, 2, 13, 14, 15, 22, 23, 24],
+    [1, 2, 4, 5, 13, 14, 16, 17, 18],
+    [4, 5, 6, 10, 11, 12, 18, 24],
+  ]
+
+  for at, positions in recorded {
+    split = split_of(links, [Mirror("bought", "sold to")], 9, at + 1, Minimum { links: 4 })
+    expect split.test == positions.map(position => links[position])
+  }
+}
+
 test "links that are placed alike are hidden equally often, even one with many duplicates" {
   clique = model.clique(5)
   links = clique + List.filled(20, clique[3])
