@@ -52,6 +52,9 @@ pub fn spellings(link: Link, mirrors: [Mirror]) -> List<Link> {
   found
 }
 
+// The two members that a link is between, or the one, if it's from a member to themselves.
+pub fn pair_of(link: Link) -> Set<Text> { Set.of([link.from, link.to]) }
+
 // Each member of whom the link says "that member, a relation under test, someone".
 pub fn owners(link: Link, mirrors: [Mirror], under_test: [Text]) -> Set<Text> {
   tested = spellings(link, mirrors).filter(spelling => under_test.has(spelling.relation))

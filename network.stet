@@ -6,7 +6,8 @@ import ./meanings { Meaning, Meanings, meanings_of }
 import ./terms { are_copies, is_tested, members_in, unmatched_in }
 
 // A link whose ends are positions in `Network.members`. `original` is the position of the first
-// link that it's a copy of, or its own position. Splits decide about originals, and copies follow.
+// link that it's a copy of, or its own position. Splits decide about originals, and the rest of
+// each one's group follows. `merge_pairs` widens the groups from copies to whole pairs.
 pub data Edge { from: Size, to: Size, original: Size }
 
 // Which of a link's ends own it. A side link has no owner.
@@ -117,6 +118,15 @@ pub fn Network.new(links: [Link], mirrors: [Mirror], under_test: [Text] = []) ->
 
   Network { members: members.keys(), edges, owners, unmatched_relations: unmatched }
 }
+
+// Makes the first link between each two members the original of all the links between them,
+// whichever way they point.
+pub fn Network.merge_pairs(edit self) {
+  var firsts = Map<(Size, Size), Size>()
+  for at, edit edge in @edges { edge.original = firsts.get_or_insert(pair_of(edge), at) }
+}
+
+fn pair_of(edge: Edge) -> (Size, Size) { (min(edge.from, edge.to), max(edge.from, edge.to)) }
 
 // Returns the positions of the originals in a random order. Copies are left out, so that a link's
 // chances don't depend on how often it was written down.

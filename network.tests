@@ -65,6 +65,20 @@ test "an original is the first link that says the same thing" (
   }
 }
 
+test "once pairs are merged, an original is the first link between the same two members" (
+  drawn: List<model.DrawnLink>,
+  declared: List<model.DrawnMirror>,
+) {
+  links = model.links_from(drawn)
+  var network = Network(links, model.mirrors_from(declared))
+  network.merge_pairs()
+  for at, edge in network.edges {
+    expect links.find_where(link => model.pair_of(link) == model.pair_of(links[at]))
+      == edge.original
+    expect network.members[edge.from] == links[at].from and network.members[edge.to] == links[at].to
+  }
+}
+
 test "a link is owned by the end that a relation under test is read from" {
   links = [
     Link("tea", "bought by", "ann"),
