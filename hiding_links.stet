@@ -1,4 +1,4 @@
-// Hides single links, and keeps the rest of the network connected.
+// Hides single links or whole pairs, and keeps the rest of the network connected.
 part of holdout
 
 // How many links each member has to keep in training. A link counts once, however many duplicates
@@ -37,13 +37,15 @@ pub spec fn LinkSplit.spare_links(self, mirrors: [Mirror], minimum: Minimum) -> 
 
 // Hides up to `target` random links. Training keeps each member's minimum, and a random spanning
 // forest, so members who were connected still are. Duplicates and mirrors go along with a link, and
-// count toward the target.
+// count toward the target. With `whole_pairs`, so does every other link between the same two
+// members, whatever its relation and whichever way it points.
 pub fn hide_links(
   links: [Link],
   mirrors: [Mirror],
   target: Size,
   edit rng: random.Rng,
   minimum: Minimum = Minimum {},
+  whole_pairs: Bool = false,
 ) -> LinkSplit uses nothing {
   require mirrors.size <= max_mirrors
   claim is_permutation(result.train + result.test, links)
@@ -82,14 +84,18 @@ pub fn hide_links(
 
   claim result.unmatched_relations.all_distinct(name => name)
 
-  network = Network(links, mirrors)
+  var network = Network(links, mirrors)
+
+  // A minimum counts each link of a pair that isn't a copy, so those are flagged before the merge.
+  is_counted = network.original_flags()
+  if whole_pairs { network.merge_pairs() }
   is_protected = random_forest(network, [], edit rng)
 
   // This has to be a new order. In the forest's, the first links that are left over are those that
   // close short cycles, and they're the easiest to predict.
   order = network.shuffled_originals(edit rng)
   minimums = network.members.map(member => minimum.for_member(member))
-  is_hidden = choose_hidden(network, order, is_protected, minimums, target)
+  is_hidden = choose_hidden(network, order, is_protected, is_counted, minimums, target)
 
   (train, test) = share_out(links, network, is_hidden)
   proof parts_are_in_order(links, mirrors, network, is_hidden, test, links.size)
@@ -129,15 +135,18 @@ fn share_out(links: [Link], network: Network, is_hidden: [Bool]) -> (List<Link>,
 }
 
 // Goes through the originals in `order`, and hides each one that's eligible and fits in the target
-// along with its copies. Returns a flag for each link, which is set for those originals.
+// along with its group. Returns a flag for each link, which is set for those originals. Only the
+// links in `is_counted` count toward a minimum.
 fn choose_hidden(
   network: Network,
   order: [Size],
   is_protected: [Bool],
+  is_counted: [Bool],
   minimums: [Size],
   target: Size,
 ) -> List<Bool> {
   proved require is_protected.size == network.edges.size and minimums.size == network.members.size
+  proved require is_counted.size == network.edges.size
   proved require every at in order { at < network.edges.size and network.edges[at].original == at }
   proved require order.all_distinct(at => at)
   claim result.size == network.edges.size
@@ -152,8 +161,9 @@ fn choose_hidden(
   }
 
   sizes = network.group_sizes()
+  losses = network.counted_sizes(is_counted)
   var is_hidden = List.filled(network.edges.size, false), room = target
-  var degrees = network.degrees()
+  var degrees = network.degrees(is_counted)
 
   for step, at in order {
     invariant every later in order[step..] { not is_hidden[later] }
@@ -172,16 +182,16 @@ fn choose_hidden(
 
     edge = network.edges[at]
     if is_protected[at] or sizes[at] > room { continue }
-    if degrees[edge.from] <= minimums[edge.from] or degrees[edge.to] <= minimums[edge.to] {
-      continue
-    }
+    loss = losses[at]
+    if degrees[edge.from] - loss < minimums[edge.from] { continue }
+    if degrees[edge.to] - loss < minimums[edge.to] { continue }
 
     proof hiding_adds_its_group(network.edges, is_hidden, at)
     proof hiding_lowers_degrees(network.edges, is_hidden, at, degrees.size)
     is_hidden[at] = true
     room -= sizes[at]
-    degrees[edge.from] -= 1
-    if edge.to != edge.from { degrees[edge.to] -= 1 }
+    degrees[edge.from] -= loss
+    if edge.to != edge.from { degrees[edge.to] -= loss }
   }
 
   is_hidden

@@ -157,21 +157,47 @@ pub fn Network.group_sizes(self) -> List<Int> {
   sizes
 }
 
-// Returns how many originals each member is an end of.
-pub fn Network.degrees(self) -> List<Int> {
+// Returns a flag for each edge, which is set for the originals.
+pub fn Network.original_flags(self) -> List<Bool> {
+  List.filled_by(@edges.size, at => @edges[at].original == at)
+}
+
+// Returns, at each original's position, how many of the links that it stands for are counted.
+pub fn Network.counted_sizes(self, is_counted: [Bool]) -> List<Int> {
+  proved require is_counted.size == @edges.size
+  claim result.size == @edges.size
+
+  var sizes = List.filled(@edges.size, 0)
+  for at, edge in @edges {
+    if is_counted[at] { sizes[edge.original] += 1 }
+  }
+
+  sizes
+}
+
+// Returns how many counted links each member is an end of.
+pub fn Network.degrees(self, is_counted: [Bool]) -> List<Int> {
+  proved require is_counted.size == @edges.size
   claim result.size == @members.size
   claim every member, degree in result {
-    degree == range_list(0, @edges.size).count(at => is_original_at(@edges, at, member))
+    degree == range_list(0, @edges.size).count(at => is_counted_at(@edges, is_counted, at, member))
   }
 
   var degrees = List.filled(@members.size, 0)
   for at, edge in @edges {
-    if edge.original != at { continue }
+    if not is_counted[at] { continue }
     degrees[edge.from] += 1
     if edge.to != edge.from { degrees[edge.to] += 1 }
   }
 
   degrees
+}
+
+// Whether the edge at a position is counted, and has this member at an end.
+pub spec fn is_counted_at(edges: [Edge], is_counted: [Bool], at: Int, member: Int) -> Bool {
+  edges.get(at) is some(edge)
+    and is_counted.get(at) == true
+    and (edge.from == member or edge.to == member)
 }
 
 // Whether the edge at a position is an original that has this member at an end.
