@@ -148,6 +148,46 @@ pub fn training_links(
   train
 }
 
+// The links between each two members, in the order that the pairs first appear.
+pub fn pairs_of(links: [Link]) -> List<List<Link>> {
+  var pairs = List<List<Link>>()
+  for link in links {
+    _ = pairs.push_unique(links.filter(other => pair_of(other) == pair_of(link)))
+  }
+
+  pairs
+}
+
+fn shuffled_pairs(links: [Link], edit rng: random.Rng) -> List<List<Link>> {
+  var order = pairs_of(links)
+  rng.shuffle(edit order)
+  order
+}
+
+// What's left after protecting a random forest of pairs, and hiding eligible pairs up to a target.
+pub fn training_pairs(
+  links: [Link],
+  mirrors: [Mirror],
+  target: Size,
+  minimum: Size,
+  edit rng: random.Rng,
+) -> List<Link> {
+  var forest = List<Link>()
+  for pair in shuffled_pairs(links, edit rng) {
+    if not reached(pair[0].from, forest).has(pair[0].to) { forest.extend(pair) }
+  }
+
+  var train = copy links
+  for pair in shuffled_pairs(links, edit rng) {
+    if forest.has(pair[0]) { continue }
+    rest = train.filter(link => not pair.has(link))
+    keeps_minimums = members_of(pair).all(end => degree(end, rest, mirrors) >= minimum)
+    if keeps_minimums and links.size - rest.size <= target { train = rest }
+  }
+
+  train
+}
+
 pub fn owned_links(links: [Link], mirrors: [Mirror], under_test: [Text]) -> List<Link> {
   links.filter(link => not owners(link, mirrors, under_test).is_empty())
 }

@@ -108,3 +108,56 @@ test "a member whose only pair is with themselves keeps it, unless the minimum i
   expect split_of(links, [], 2, seed).train == links
   expect split_of(links, [], 2, seed, Minimum { links: 0 }).test == links
 }
+
+test "a pair with many links is tried as early as a pair with one" {
+  // The first triangle's sides have three links each, and the second's have one. Each can spare a
+  // side, and whichever is tried first leaves no room for the other.
+  links = uneven_pairs().flat_map(pair => pair) + model.clique(3)
+  sizes = List.filled_by(1_000, seed => split_of(links, [], 3, seed).test.size)
+  expect 435 <= sizes.count(size => size == 1) <= 565 and sizes.all(size => size is 1 | 3)
+}
+
+type Few = Int where 0 <= it <= 4
+
+test "a split of any network into whole pairs keeps the rules" (
+  drawn: List<model.DrawnLink>,
+  declared: List<model.DrawnMirror>,
+  target: u8,
+  usual: Few,
+  for_ann: Few,
+  seed: Int,
+) {
+  links = model.links_from(drawn)
+  mirrors = model.mirrors_from(declared.first_items(3))
+  minimum = Minimum { links: usual, by_member: Map.of_pairs([("ann", for_ann)]) }
+  split = split_of(links, mirrors, target, seed, minimum)
+  model.expect_shared_out(links, mirrors, [split.train, split.test])
+  for hidden in split.test {
+    expect split.train.all(seen => model.pair_of(seen) != model.pair_of(hidden))
+  }
+
+  expect split.test.size + split.shortfall == target
+  expect split.unmatched_relations == model.unmatched_relations(links, mirrors)
+  for member in model.members_of(links) {
+    expect model.reached(member, split.train) == model.reached(member, links)
+    required =
+      min(if member == "ann" { for_ann } else { usual }, model.degree(member, links, mirrors))
+    expect model.degree(member, split.train, mirrors) >= required
+  }
+}
+
+test "only two plain shuffles of the pairs decide which are hidden" (
+  drawn: List<model.DrawnLink>,
+  declared: List<model.DrawnMirror>,
+  usual: Few,
+  seed: Int,
+) {
+  links = model.links_from(drawn)
+  mirrors = model.mirrors_from(declared.first_items(3))
+  target = links.size / each(1, 4)  // The order matters most when only some pairs can go.
+  var rng = random.new(seed), model_rng = random.new(seed)
+  minimum = Minimum { links: usual }
+  split = holdout.hide_links(links, mirrors, target, edit rng, minimum, whole_pairs: true)
+  expect split.train == model.training_pairs(links, mirrors, target, usual, edit model_rng)
+  expect rng.next() == model_rng.next()
+}
