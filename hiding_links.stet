@@ -160,8 +160,7 @@ fn choose_hidden(
     result[at] or is_protected[at] or is_unaffordable(at, network.edges, result, minimums, target)
   }
 
-  sizes = network.group_sizes()
-  losses = network.counted_sizes(is_counted)
+  sizes = network.group_sizes(is_counted)
   var is_hidden = List.filled(network.edges.size, false), room = target
   var degrees = network.degrees(is_counted)
 
@@ -181,15 +180,15 @@ fn choose_hidden(
     invariant room >= 0 and hidden_count(network.edges, is_hidden) + room == target
 
     edge = network.edges[at]
-    if is_protected[at] or sizes[at] > room { continue }
-    loss = losses[at]
+    if is_protected[at] or sizes[at].links > room { continue }
+    loss = sizes[at].counted
     if degrees[edge.from] - loss < minimums[edge.from] { continue }
     if degrees[edge.to] - loss < minimums[edge.to] { continue }
 
     proof hiding_adds_its_group(network.edges, is_hidden, at)
     proof hiding_lowers_degrees(network.edges, is_hidden, at, degrees.size)
     is_hidden[at] = true
-    room -= sizes[at]
+    room -= sizes[at].links
     degrees[edge.from] -= loss
     if edge.to != edge.from { degrees[edge.to] -= loss }
   }

@@ -147,29 +147,24 @@ pub fn Network.shuffled_originals(self, edit rng: random.Rng) -> List<Size> {
   positions
 }
 
-// Returns, at each original's position, how many links it stands for, counting itself.
-pub fn Network.group_sizes(self) -> List<Int> {
-  claim result.size == @edges.size
-  claim every at, size in result { size == @edges.count(edge => edge.original == at) }
-
-  var sizes = List.filled(@edges.size, 0)
-  for edge in @edges { sizes[edge.original] += 1 }
-  sizes
-}
-
 // Returns a flag for each edge, which is set for the originals.
 pub fn Network.original_flags(self) -> List<Bool> {
   List.filled_by(@edges.size, at => @edges[at].original == at)
 }
 
-// Returns, at each original's position, how many of the links that it stands for are counted.
-pub fn Network.counted_sizes(self, is_counted: [Bool]) -> List<Int> {
+// How many links an original stands for, including itself, and how many of those are counted.
+pub data GroupSize { links: Int, counted: Int }
+
+// Returns the size of each original's group, at that original's position.
+pub fn Network.group_sizes(self, is_counted: [Bool]) -> List<GroupSize> {
   proved require is_counted.size == @edges.size
   claim result.size == @edges.size
+  claim every at, size in result { size.links == @edges.count(edge => edge.original == at) }
 
-  var sizes = List.filled(@edges.size, 0)
+  var sizes = List.filled(@edges.size, GroupSize { links: 0, counted: 0 })
   for at, edge in @edges {
-    if is_counted[at] { sizes[edge.original] += 1 }
+    sizes[edge.original].links += 1
+    if is_counted[at] { sizes[edge.original].counted += 1 }
   }
 
   sizes
