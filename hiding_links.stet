@@ -35,6 +35,17 @@ pub spec fn LinkSplit.spare_links(self, mirrors: [Mirror], minimum: Minimum) -> 
   })
 }
 
+// The same for whole pairs. Each link's pair would fit in the shortfall, and both its ends would
+// still have their minimum without it.
+pub spec fn LinkSplit.spare_pairs(self, mirrors: [Mirror], minimum: Minimum) -> [Link] {
+  @train.filter(link => {
+    rest = outside_pair(link, @train)
+    @train.count(other => are_in_one_pair(link, other)) <= @shortfall
+      and degree_of(link.from, rest, mirrors) >= minimum.for_member(link.from)
+      and degree_of(link.to, rest, mirrors) >= minimum.for_member(link.to)
+  })
+}
+
 // Hides up to `target` random links. Training keeps each member's minimum, and a random spanning
 // forest, so members who were connected still are. Duplicates and mirrors go along with a link, and
 // count toward the target. With `whole_pairs`, so does every other link between the same two
@@ -56,6 +67,12 @@ pub fn hide_links(
     every seen in result.train { not are_copies(hidden, seen, mirrors) }
   }
 
+  claim if whole_pairs {
+    every hidden in result.test {
+      every seen in result.train { not are_in_one_pair(hidden, seen) }
+    }
+  }
+
   claim every group: SpecSet<Text> { is_cut_off(group, result.train) == is_cut_off(group, links) }
   claim every member: Text {
     if appears_in(result.test, member) {
@@ -71,7 +88,11 @@ pub fn hide_links(
   }
 
   // A split only falls short once its spare links are down to a forest.
-  claim is_forest(result.spare_links(mirrors, minimum), mirrors)
+  claim if whole_pairs {
+    is_forest_of_pairs(result.spare_pairs(mirrors, minimum))
+  } else {
+    is_forest(result.spare_links(mirrors, minimum), mirrors)
+  }
 
   claim result.unmatched_relations == unmatched_in(links, mirrors, [])
 
@@ -88,7 +109,10 @@ pub fn hide_links(
 
   // A minimum counts each link of a pair that isn't a copy, so those are flagged before the merge.
   is_counted = network.original_flags()
+  prove flags_distinct(is_counted, links, mirrors)
   if whole_pairs { network.merge_pairs() }
+  prove network.is_numbering_of(links)
+  prove network.is_grouping_of(links, mirrors, whole_pairs)
   is_protected = random_forest(network, [], edit rng)
 
   // This has to be a new order. In the forest's, the first links that are left over are those that
@@ -98,20 +122,22 @@ pub fn hide_links(
   is_hidden = choose_hidden(network, order, is_protected, is_counted, minimums, target)
 
   (train, test) = share_out(links, network, is_hidden)
-  proof parts_are_in_order(links, mirrors, network, is_hidden, test, links.size)
-  proof training_has_kept_degrees(links, mirrors, network, is_hidden)
+  proof parts_are_in_order(links, mirrors, whole_pairs, network, is_hidden, test, links.size)
+  proof training_has_kept_degrees(links, mirrors, whole_pairs, network, is_counted, is_hidden)
   proof connected_members_appear(links, train)
   shortfall = target - test.size
   prove shortfall >= 0          // So the claim about the shortfall doesn't rest on a guard.
   spec whole_network = network  // The report is about to be moved out of it.
   split = LinkSplit { train, test, shortfall, unmatched_relations: network.unmatched_relations }
   proof spare_links_are_protected(
-    split, links, mirrors, minimum, whole_network, is_hidden, is_protected, minimums, target,
+    split, links, mirrors, minimum, whole_pairs, whole_network, is_counted, is_hidden, is_protected,
+    minimums, target,
   )
   proof protected_links_are_a_forest(
-    split.spare_links(mirrors, minimum),
+    spare_in(split, mirrors, minimum, whole_pairs),
     links,
     mirrors,
+    whole_pairs,
     whole_network,
     is_protected,
   )
@@ -155,9 +181,11 @@ fn choose_hidden(
     if flag { not is_protected[at] }
   }
 
-  claim keeps_minimums(network.edges, result, minimums)
+  claim keeps_minimums(network.edges, is_counted, result, minimums)
   claim every at in order {
-    result[at] or is_protected[at] or is_unaffordable(at, network.edges, result, minimums, target)
+    result[at]
+      or is_protected[at]
+      or is_unaffordable(at, network.edges, is_counted, result, minimums, target)
   }
 
   sizes = network.group_sizes(is_counted)
@@ -167,14 +195,14 @@ fn choose_hidden(
   for step, at in order {
     invariant every later in order[step..] { not is_hidden[later] }
     invariant every member, degree in degrees {
-      degree == kept_degree(network.edges, is_hidden, member, is_hidden.size)
+      degree == kept_degree(network.edges, is_counted, is_hidden, member, is_hidden.size)
     }
 
     // Degrees only fall, and never below a minimum, so a link that was passed over stays so.
     invariant every done in order[..step] {
       is_hidden[done]
         or is_protected[done]
-        or is_unaffordable(done, network.edges, is_hidden, minimums, target)
+        or is_unaffordable(done, network.edges, is_counted, is_hidden, minimums, target)
     }
 
     invariant room >= 0 and hidden_count(network.edges, is_hidden) + room == target
@@ -186,7 +214,7 @@ fn choose_hidden(
     if degrees[edge.to] - loss < minimums[edge.to] { continue }
 
     proof hiding_adds_its_group(network.edges, is_hidden, at)
-    proof hiding_lowers_degrees(network.edges, is_hidden, at, degrees.size)
+    proof hiding_lowers_degrees(network, is_counted, is_hidden, at)
     is_hidden[at] = true
     room -= sizes[at].links
     degrees[edge.from] -= loss

@@ -113,7 +113,7 @@ pub fn hide_links_per_owner(
   (is_hidden, rooms) = choose_per_owner(network, order, is_protected, minimums, quota)
 
   (train, test) = share_out(links, network, is_hidden)
-  proof parts_are_in_order(links, mirrors, network, is_hidden, test, links.size)
+  proof parts_are_in_order(links, mirrors, false, network, is_hidden, test, links.size)
   proof originals_have_the_owners(links, mirrors, under_test, network)
   proof training_keeps_minimums(links, mirrors, under_test, network, is_hidden, minimum, minimums)
   proof training_stays_connected(

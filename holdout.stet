@@ -16,11 +16,12 @@ part hiding_links, hiding_members, hiding_per_owner, proofs/hiding_links, proofs
 import random
 import ./forest { has_no_cycle, is_only_exit, random_forest, spans }
 import ./link as declared
-import ./network { Edge, Network, is_original_at }
+import ./network { Edge, Network, counted_in_group, is_counted_at, is_original_at }
 import ./terms {
-  appears_in, are_copies, connected_members_appear, copies_share_owners, crosses_alone, degree_of,
-  has_owner, is_cut_off, is_forest, is_forest_beside, members_in, new_ends, number_owned,
-  owned_degree_of, owns, touches, unmatched_in,
+  appears_in, are_copies, are_in_one_pair, go_together, outside_pair, is_forest_of_pairs,
+  connected_members_appear, copies_share_owners, crosses_alone, degree_of, has_owner, is_cut_off,
+  is_forest, is_forest_beside, members_in, new_ends, number_owned, owned_degree_of, owns, touches,
+  unmatched_in,
 }
 
 pub type Link = declared.Link

@@ -3,7 +3,7 @@
 import random
 import ./link { Link, Mirror, max_mirrors }
 import ./meanings { Meaning, Meanings, meanings_of }
-import ./terms { are_copies, is_tested, members_in, unmatched_in }
+import ./terms { are_copies, go_together, is_tested, members_in, unmatched_in }
 
 // A link whose ends are positions in `Network.members`. `original` is the position of the first
 // link that it's a copy of, or its own position. Splits decide about originals, and the rest of
@@ -48,6 +48,20 @@ pub spec fn Network.groups_copies_in(self, links: [Link], mirrors: [Mirror]) -> 
   @edges.size == links.size and every i, a in links {
     every j, b in links {
       are_copies(a, b, mirrors) == (@edges[i].original == @edges[j].original)
+    }
+  }
+}
+
+// Whether two edges have the same original exactly when their links have to be hidden together.
+pub spec fn Network.is_grouping_of(
+  self,
+  links: [Link],
+  mirrors: [Mirror],
+  whole_pairs: Bool,
+) -> Bool {
+  @edges.size == links.size and every i, a in links {
+    every j, b in links {
+      go_together(a, b, mirrors, whole_pairs) == (@edges[i].original == @edges[j].original)
     }
   }
 }
@@ -122,8 +136,31 @@ pub fn Network.new(links: [Link], mirrors: [Mirror], under_test: [Text] = []) ->
 // Makes the first link between each two members the original of all the links between them,
 // whichever way they point.
 pub fn Network.merge_pairs(edit self) {
+  claim identical(@members, old @members) and @unmatched_relations == old @unmatched_relations
+  claim @edges.size == (old @edges).size
+  claim every at, edge in @edges {
+    edge.from == (old @edges)[at].from and edge.to == (old @edges)[at].to
+  }
+
+  claim every a in @edges {
+    every b in @edges { (a.original == b.original) == (pair_of(a) == pair_of(b)) }
+  }
+
   var firsts = Map<(Size, Size), Size>()
-  for at, edit edge in @edges { edge.original = firsts.get_or_insert(pair_of(edge), at) }
+  for at, edit edge in @edges {
+    invariant @edges.size == (old @edges).size
+    invariant every i, any_edge in @edges {
+      any_edge.from == (old @edges)[i].from and any_edge.to == (old @edges)[i].to
+    }
+
+    invariant every i in 0..at {
+      firsts.get(pair_of(@edges[i])) == @edges[i].original and @edges[i].original <= i
+    }
+
+    invariant every pair, i in firsts { i < at and pair == pair_of(@edges[i]) }
+
+    edge.original = firsts.get_or_insert(pair_of(edge), at)
+  }
 }
 
 fn pair_of(edge: Edge) -> (Size, Size) { (min(edge.from, edge.to), max(edge.from, edge.to)) }
@@ -149,6 +186,9 @@ pub fn Network.shuffled_originals(self, edit rng: random.Rng) -> List<Size> {
 
 // Returns a flag for each edge, which is set for the originals.
 pub fn Network.original_flags(self) -> List<Bool> {
+  claim result.size == @edges.size
+  claim every at, flag in result { flag == (@edges[at].original == at) }
+
   List.filled_by(@edges.size, at => @edges[at].original == at)
 }
 
@@ -160,6 +200,9 @@ pub fn Network.group_sizes(self, is_counted: [Bool]) -> List<GroupSize> {
   proved require is_counted.size == @edges.size
   claim result.size == @edges.size
   claim every at, size in result { size.links == @edges.count(edge => edge.original == at) }
+  claim every at, size in result {
+    size.counted == counted_in_group(@edges, is_counted, at, @edges.size)
+  }
 
   var sizes = List.filled(@edges.size, GroupSize { links: 0, counted: 0 })
   for at, edge in @edges {
@@ -168,6 +211,13 @@ pub fn Network.group_sizes(self, is_counted: [Bool]) -> List<GroupSize> {
   }
 
   sizes
+}
+
+// How many of the first `size` edges are counted, and have this original.
+pub spec fn counted_in_group(edges: [Edge], is_counted: [Bool], original: Int, size: Int) -> Int {
+  range_list(0, size).count(
+    at => is_counted.get(at) == true and edges.get(at) is some(edge) and edge.original == original
+  )
 }
 
 // Returns how many counted links each member is an end of.

@@ -21,6 +21,21 @@ pub spec fn are_copies(a: Link, b: Link, mirrors: [Mirror]) -> Bool {
     or (a.from == b.to and a.to == b.from and are_chained(a.relation, b.relation, true, mirrors))
 }
 
+// Whether two links are between the same two members, whichever way they point.
+pub spec fn are_in_one_pair(a: Link, b: Link) -> Bool {
+  (a.from == b.from and a.to == b.to) or (a.from == b.to and a.to == b.from)
+}
+
+// The links that would be left if one link's whole pair were hidden.
+pub spec fn outside_pair(link: Link, links: [Link]) -> [Link] {
+  links.filter(other => not are_in_one_pair(link, other))
+}
+
+// Whether hiding one of two links has to hide the other.
+pub spec fn go_together(a: Link, b: Link, mirrors: [Mirror], whole_pairs: Bool) -> Bool {
+  if whole_pairs { are_in_one_pair(a, b) } else { are_copies(a, b, mirrors) }
+}
+
 // Whether any number of mirrors lead from relation `a` to `b`, and leave a link's ends swapped or
 // as they were.
 pub spec fn are_chained(a: Str, b: Str, is_swapped: Bool, mirrors: [Mirror]) -> Bool {
@@ -142,6 +157,19 @@ pub spec fn is_cut_off(group: SpecSet<Text>, links: [Link]) -> Bool {
 pub spec fn is_forest(links: [Link], mirrors: [Mirror]) -> Bool {
   every link in links {
     any side: SpecSet<Text> { crosses_alone(link, side, links, mirrors) }
+  }
+}
+
+// The same, if all the links between two members are taken as one.
+pub spec fn is_forest_of_pairs(links: [Link]) -> Bool {
+  every link in links {
+    any side: SpecSet<Text> { pair_crosses_alone(link, side, links) }
+  }
+}
+
+pub spec fn pair_crosses_alone(link: Link, side: SpecSet<Text>, links: [Link]) -> Bool {
+  every other in links {
+    (side.has(other.from) != side.has(other.to)) == are_in_one_pair(link, other)
   }
 }
 

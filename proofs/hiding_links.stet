@@ -38,12 +38,13 @@ spec fn part_of(
 proof fn parts_are_in_order(
   links: [Link],
   mirrors: [Mirror],
+  whole_pairs: Bool,
   network: Network,
   is_hidden: [Bool],
   test: [Link],
   size: Int,
 ) {
-  require network.groups_copies_in(links, mirrors), 0 <= size <= links.size
+  require network.is_grouping_of(links, mirrors, whole_pairs), 0 <= size <= links.size
   require test == part_of(links, network.edges, is_hidden, true, links.size)
   claim part_of(links, network.edges, is_hidden, true, size)
     == links[..size].filter(link => test.has(link))
@@ -52,7 +53,7 @@ proof fn parts_are_in_order(
   decreases size
 
   if size > 0 {
-    parts_are_in_order(links, mirrors, network, is_hidden, test, size - 1)
+    parts_are_in_order(links, mirrors, whole_pairs, network, is_hidden, test, size - 1)
   }
 }
 
@@ -63,17 +64,39 @@ proof fn hiding_adds_its_group(edges: [Edge], is_hidden: [Bool], at: Int) {
       + if is_hidden[at] { 0 } else { edges.count(edge => edge.original == at) }
 }
 
-// How many of the first `size` edges are originals that the member still has.
-spec fn kept_degree(edges: [Edge], is_hidden: [Bool], member: Int, size: Int) -> Int {
-  range_list(0, size).count(at => is_original_at(edges, at, member) and is_hidden.get(at) == false)
+// Whether the flags are set for just the links that aren't a copy of an earlier one.
+spec fn flags_distinct(flags: [Bool], links: [Link], mirrors: [Mirror]) -> Bool {
+  flags.size == links.size and every at, link in links {
+    flags[at] == every i in 0..at { not are_copies(link, links[i], mirrors) }
+  }
 }
 
-// Whether everyone who has lost a link still has their minimum, not counting copies.
-spec fn keeps_minimums(edges: [Edge], is_hidden: [Bool], minimums: [Size]) -> Bool {
+// How many of the first `size` edges are counted ones that the member still has.
+spec fn kept_degree(
+  edges: [Edge],
+  is_counted: [Bool],
+  is_hidden: [Bool],
+  member: Int,
+  size: Int,
+) -> Int {
+  range_list(0, size).count(
+    at => is_counted_at(edges, is_counted, at, member)
+      and edges.get(at) is some(edge)
+      and not is_gone(edge, is_hidden)
+  )
+}
+
+// Whether everyone who has lost a link still has their minimum of counted ones.
+spec fn keeps_minimums(
+  edges: [Edge],
+  is_counted: [Bool],
+  is_hidden: [Bool],
+  minimums: [Size],
+) -> Bool {
   every member, minimum in minimums {
     every at, flag in is_hidden {
       if flag and is_original_at(edges, at, member) {
-        kept_degree(edges, is_hidden, member, is_hidden.size) >= minimum
+        kept_degree(edges, is_counted, is_hidden, member, is_hidden.size) >= minimum
       }
     }
   }
@@ -83,81 +106,114 @@ spec fn keeps_minimums(edges: [Edge], is_hidden: [Bool], minimums: [Size]) -> Bo
 spec fn is_unaffordable(
   at: Int,
   edges: [Edge],
+  is_counted: [Bool],
   is_hidden: [Bool],
   minimums: [Size],
   target: Int,
 ) -> Bool {
   edge = edges.get(at) else return false
+  loss = counted_in_group(edges, is_counted, at, is_hidden.size)
   hidden_count(edges, is_hidden) + edges.count(other => other.original == at) > target
     or (minimums.get(edge.from) is some(minimum)
-      and kept_degree(edges, is_hidden, edge.from, is_hidden.size) <= minimum)
+      and kept_degree(edges, is_counted, is_hidden, edge.from, is_hidden.size) - loss < minimum)
     or (minimums.get(edge.to) is some(minimum)
-      and kept_degree(edges, is_hidden, edge.to, is_hidden.size) <= minimum)
+      and kept_degree(edges, is_counted, is_hidden, edge.to, is_hidden.size) - loss < minimum)
 }
 
-proof fn hiding_takes_one(edges: [Edge], is_hidden: [Bool], at: Int, member: Int, size: Int) {
-  require 0 <= at < is_hidden.size, not is_hidden[at]
-  claim kept_degree(edges, is_hidden.with_item_at(at, true), member, size)
-    == kept_degree(edges, is_hidden, member, size)
-      - Int(at < size and is_original_at(edges, at, member))
+// All the links of a group have the same ends, so each end loses all its counted ones.
+proof fn hiding_takes_its_group(
+  network: Network,
+  is_counted: [Bool],
+  is_hidden: [Bool],
+  at: Int,
+  member: Int,
+  size: Int,
+) {
+  require 0 <= at < is_hidden.size, not is_hidden[at], size >= 0
+  claim kept_degree(network.edges, is_counted, is_hidden.with_item_at(at, true), member, size)
+    == kept_degree(network.edges, is_counted, is_hidden, member, size)
+      - if is_original_at(network.edges, at, member) {
+        counted_in_group(network.edges, is_counted, at, size)
+      } else {
+        0
+      }
+
+  decreases size
+
+  if size > 0 {
+    hiding_takes_its_group(network, is_counted, is_hidden, at, member, size - 1)
+  }
 }
 
-proof fn hiding_lowers_degrees(edges: [Edge], is_hidden: [Bool], at: Int, members: Int) {
+proof fn hiding_lowers_degrees(network: Network, is_counted: [Bool], is_hidden: [Bool], at: Int) {
   require 0 <= at < is_hidden.size, not is_hidden[at]
-  claim every member in 0..members {
-    kept_degree(edges, is_hidden.with_item_at(at, true), member, is_hidden.size)
-      == kept_degree(edges, is_hidden, member, is_hidden.size)
-        - Int(is_original_at(edges, at, member))
+  claim every member in 0..network.members.size {
+    kept_degree(network.edges, is_counted, is_hidden.with_item_at(at, true), member, is_hidden.size)
+      == kept_degree(network.edges, is_counted, is_hidden, member, is_hidden.size)
+        - if is_original_at(network.edges, at, member) {
+          counted_in_group(network.edges, is_counted, at, is_hidden.size)
+        } else {
+          0
+        }
   } by {
-    hiding_takes_one(edges, is_hidden, at, member, is_hidden.size)
+    hiding_takes_its_group(network, is_counted, is_hidden, at, member, is_hidden.size)
   }
 }
 
 proof fn prefix_has_kept_degree(
   links: [Link],
   mirrors: [Mirror],
+  whole_pairs: Bool,
   network: Network,
+  is_counted: [Bool],
   is_hidden: [Bool],
   member: Int,
   size: Int,
 ) {
-  require network.is_numbering_of(links), network.groups_copies_in(links, mirrors)
+  require network.is_numbering_of(links), network.is_grouping_of(links, mirrors, whole_pairs)
+  require flags_distinct(is_counted, links, mirrors)
   require is_hidden.size == links.size, 0 <= member < network.members.size, 0 <= size <= links.size
   claim degree_of(
     network.members[member],
     part_of(links, network.edges, is_hidden, false, size),
     mirrors,
-  ) == kept_degree(network.edges, is_hidden, member, size)
+  ) == kept_degree(network.edges, is_counted, is_hidden, member, size)
   decreases size
 
   if size == 0 { return }
   at = size - 1
   edge = network.edges[at]
   earlier = part_of(links, network.edges, is_hidden, false, at)
-  prefix_has_kept_degree(links, mirrors, network, is_hidden, member, at)
+  prefix_has_kept_degree(links, mirrors, whole_pairs, network, is_counted, is_hidden, member, at)
   if not is_gone(edge, is_hidden) {
-    prove if edge.original != at {
-      earlier.has(links[edge.original]) and are_copies(links[at], links[edge.original], mirrors)
+    prove every i in 0..at {
+      if are_copies(links[at], links[i], mirrors) {
+        network.edges[i].original == edge.original and earlier.has(links[i])
+      }
     }
 
-    prove (edge.original != at) == any other in earlier { are_copies(links[at], other, mirrors) }
+    prove (not is_counted[at]) == any other in earlier { are_copies(links[at], other, mirrors) }
   }
 }
 
-// Counting a member's originals that aren't hidden gives their degree in training.
+// Counting a member's distinct links that aren't hidden gives their degree in training.
 proof fn training_has_kept_degrees(
   links: [Link],
   mirrors: [Mirror],
+  whole_pairs: Bool,
   network: Network,
+  is_counted: [Bool],
   is_hidden: [Bool],
 ) {
-  require network.is_numbering_of(links), network.groups_copies_in(links, mirrors)
-  require is_hidden.size == links.size
+  require network.is_numbering_of(links), network.is_grouping_of(links, mirrors, whole_pairs)
+  require flags_distinct(is_counted, links, mirrors), is_hidden.size == links.size
   claim every member, name in network.members {
     degree_of(name, part_of(links, network.edges, is_hidden, false, links.size), mirrors)
-      == kept_degree(network.edges, is_hidden, member, links.size)
+      == kept_degree(network.edges, is_counted, is_hidden, member, links.size)
   } by {
-    prefix_has_kept_degree(links, mirrors, network, is_hidden, member, links.size)
+    prefix_has_kept_degree(
+      links, mirrors, whole_pairs, network, is_counted, is_hidden, member, links.size,
+    )
   }
 }
 
@@ -170,7 +226,35 @@ spec fn are_protected(part: [Link], links: [Link], edges: [Edge], is_protected: 
   }
 }
 
-proof fn copies_stay_in_training(
+proof fn group_stays_in_training(
+  links: [Link],
+  mirrors: [Mirror],
+  whole_pairs: Bool,
+  network: Network,
+  is_hidden: [Bool],
+  at: Int,
+  size: Int,
+) {
+  require network.is_grouping_of(links, mirrors, whole_pairs), 0 <= size <= links.size
+  require 0 <= at < links.size, not is_gone(network.edges[at], is_hidden)
+
+  spec train = part_of(links, network.edges, is_hidden, false, size)
+  spec group = network.edges[..size].count(edge => edge.original == network.edges[at].original)
+  claim if whole_pairs {
+    train.count(other => are_in_one_pair(links[at], other)) == group
+  } else {
+    train.count(other => are_copies(links[at], other, mirrors)) == group
+  }
+
+  decreases size
+
+  if size > 0 {
+    group_stays_in_training(links, mirrors, whole_pairs, network, is_hidden, at, size - 1)
+  }
+}
+
+// Flagging a link's original takes just its pair out of training.
+proof fn hiding_leaves_other_pairs(
   links: [Link],
   mirrors: [Mirror],
   network: Network,
@@ -178,15 +262,111 @@ proof fn copies_stay_in_training(
   at: Int,
   size: Int,
 ) {
-  require network.groups_copies_in(links, mirrors), 0 <= size <= links.size
-  require 0 <= at < links.size, not is_gone(network.edges[at], is_hidden)
-  claim part_of(links, network.edges, is_hidden, false, size)
-      .count(other => are_copies(links[at], other, mirrors))
-    == network.edges[..size].count(edge => edge.original == network.edges[at].original)
+  require network.is_grouping_of(links, mirrors, true), is_hidden.size == links.size
+  require 0 <= at < links.size, 0 <= size <= links.size
+
+  spec more = is_hidden.with_item_at(network.edges[at].original, true)
+  claim outside_pair(links[at], part_of(links, network.edges, is_hidden, false, size))
+    == part_of(links, network.edges, more, false, size)
+
   decreases size
 
   if size > 0 {
-    copies_stay_in_training(links, mirrors, network, is_hidden, at, size - 1)
+    hiding_leaves_other_pairs(links, mirrors, network, is_hidden, at, size - 1)
+  }
+}
+
+// Without a link's pair, each of its ends would have lost the pair's counted links.
+proof fn losing_a_pair_lowers_degrees(
+  links: [Link],
+  mirrors: [Mirror],
+  network: Network,
+  is_counted: [Bool],
+  is_hidden: [Bool],
+  at: Int,
+) {
+  require network.is_numbering_of(links), network.is_grouping_of(links, mirrors, true)
+  require flags_distinct(is_counted, links, mirrors), is_hidden.size == links.size
+  require 0 <= at < links.size, not is_gone(network.edges[at], is_hidden)
+
+  spec edge = network.edges[at]
+  spec rest = outside_pair(links[at], part_of(links, network.edges, is_hidden, false, links.size))
+  spec loss = counted_in_group(network.edges, is_counted, edge.original, links.size)
+  claim degree_of(links[at].from, rest, mirrors)
+    == kept_degree(network.edges, is_counted, is_hidden, edge.from, links.size) - loss
+  claim degree_of(links[at].to, rest, mirrors)
+    == kept_degree(network.edges, is_counted, is_hidden, edge.to, links.size) - loss
+
+  more = is_hidden.with_item_at(edge.original, true)
+  hiding_leaves_other_pairs(links, mirrors, network, is_hidden, at, links.size)
+  training_has_kept_degrees(links, mirrors, true, network, is_counted, more)
+  hiding_lowers_degrees(network, is_counted, is_hidden, edge.original)
+}
+
+// Of a group of copies, only the original is counted.
+proof fn copies_lose_one(
+  links: [Link],
+  mirrors: [Mirror],
+  network: Network,
+  is_counted: [Bool],
+  original: Int,
+  size: Int,
+) {
+  require network.is_grouping_of(links, mirrors, false), flags_distinct(is_counted, links, mirrors)
+  require 0 <= original < links.size, 0 <= size <= links.size
+  claim counted_in_group(network.edges, is_counted, original, size) <= Int(original < size)
+  decreases size
+
+  if size > 0 {
+    copies_lose_one(links, mirrors, network, is_counted, original, size - 1)
+  }
+}
+
+spec fn spare_in(
+  split: LinkSplit,
+  mirrors: [Mirror],
+  minimum: Minimum,
+  whole_pairs: Bool,
+) -> [Link] {
+  if whole_pairs {
+    split.spare_pairs(mirrors, minimum)
+  } else {
+    split.spare_links(mirrors, minimum)
+  }
+}
+
+proof fn a_spare_link_is_affordable(
+  split: LinkSplit,
+  links: [Link],
+  mirrors: [Mirror],
+  minimum: Minimum,
+  whole_pairs: Bool,
+  network: Network,
+  is_counted: [Bool],
+  is_hidden: [Bool],
+  at: Int,
+) {
+  require network.is_numbering_of(links), network.is_grouping_of(links, mirrors, whole_pairs)
+  require flags_distinct(is_counted, links, mirrors), is_hidden.size == links.size
+  require split.train == part_of(links, network.edges, is_hidden, false, links.size)
+  require 0 <= at < links.size, not is_gone(network.edges[at], is_hidden)
+  require spare_in(split, mirrors, minimum, whole_pairs).has(links[at])
+
+  spec edge = network.edges[at]
+  spec loss = counted_in_group(network.edges, is_counted, edge.original, links.size)
+  claim network.edges.count(other => other.original == edge.original) <= split.shortfall
+  claim kept_degree(network.edges, is_counted, is_hidden, edge.from, links.size) - loss
+    >= minimum.for_member(links[at].from)
+  claim kept_degree(network.edges, is_counted, is_hidden, edge.to, links.size) - loss
+    >= minimum.for_member(links[at].to)
+
+  group_stays_in_training(links, mirrors, whole_pairs, network, is_hidden, at, links.size)
+  prove network.edges.count(other => other.original == edge.original) <= split.shortfall
+  if whole_pairs {
+    losing_a_pair_lowers_degrees(links, mirrors, network, is_counted, is_hidden, at)
+  } else {
+    training_has_kept_degrees(links, mirrors, false, network, is_counted, is_hidden)
+    copies_lose_one(links, mirrors, network, is_counted, edge.original, links.size)
   }
 }
 
@@ -195,13 +375,16 @@ proof fn spare_links_are_protected(
   links: [Link],
   mirrors: [Mirror],
   minimum: Minimum,
+  whole_pairs: Bool,
   network: Network,
+  is_counted: [Bool],
   is_hidden: [Bool],
   is_protected: [Bool],
   minimums: [Size],
   target: Int,
 ) {
-  require network.is_numbering_of(links), network.groups_copies_in(links, mirrors)
+  require network.is_numbering_of(links), network.is_grouping_of(links, mirrors, whole_pairs)
+  require flags_distinct(is_counted, links, mirrors)
   require is_hidden.size == links.size, is_protected.size == links.size
   require minimums.size == network.members.size
   require every member, name in network.members { minimums[member] == minimum.for_member(name) }
@@ -211,20 +394,26 @@ proof fn spare_links_are_protected(
     if edge.original == at {
       is_hidden[at]
         or is_protected[at]
-        or is_unaffordable(at, network.edges, is_hidden, minimums, target)
+        or is_unaffordable(at, network.edges, is_counted, is_hidden, minimums, target)
     }
   }
 
-  claim are_protected(split.spare_links(mirrors, minimum), links, network.edges, is_protected)
+  claim are_protected(
+    spare_in(split, mirrors, minimum, whole_pairs),
+    links,
+    network.edges,
+    is_protected,
+  )
 
-  training_has_kept_degrees(links, mirrors, network, is_hidden)
   prove every at, edge in network.edges {
-    if not is_gone(edge, is_hidden) and split.spare_links(mirrors, minimum).has(links[at]) {
+    if not is_gone(edge, is_hidden)
+        and spare_in(split, mirrors, minimum, whole_pairs).has(links[at]) {
       is_protected[edge.original]
     }
   } by {
-    copies_stay_in_training(links, mirrors, network, is_hidden, at, links.size)
-    prove network.edges.count(other => other.original == edge.original) <= split.shortfall
+    a_spare_link_is_affordable(
+      split, links, mirrors, minimum, whole_pairs, network, is_counted, is_hidden, at,
+    )
   }
 }
 
@@ -232,11 +421,12 @@ proof fn protected_links_are_a_forest(
   part: [Link],
   links: [Link],
   mirrors: [Mirror],
+  whole_pairs: Bool,
   network: Network,
   is_protected: [Bool],
 ) {
-  require network.is_numbering_of(links), network.groups_copies_in(links, mirrors)
+  require network.is_numbering_of(links), network.is_grouping_of(links, mirrors, whole_pairs)
   require has_no_cycle(is_protected, [], network),
     are_protected(part, links, network.edges, is_protected)
-  claim is_forest(part, mirrors)
+  claim if whole_pairs { is_forest_of_pairs(part) } else { is_forest(part, mirrors) }
 }

@@ -38,7 +38,7 @@ pub proof fn a_triangle_is_no_forest(a: Link, b: Link, c: Link, links: [Link], m
   require links.has(a), links.has(b), links.has(c)
   require a.to == b.from, b.to == c.from, c.to == a.from
   require a.from != b.from, b.from != c.from, c.from != a.from
-  claim not is_forest(links, mirrors)
+  claim not is_forest(links, mirrors) and not is_forest_of_pairs(links)
 }
 
 // A member whom training never sees would be a group that's cut off there.
