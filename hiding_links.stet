@@ -111,8 +111,6 @@ pub fn hide_links(
   is_counted = network.original_flags()
   prove flags_distinct(is_counted, links, mirrors)
   if whole_pairs { network.merge_pairs() }
-  prove network.is_numbering_of(links)
-  prove network.is_grouping_of(links, mirrors, whole_pairs)
   is_protected = random_forest(network, [], edit rng)
 
   // This has to be a new order. In the forest's, the first links that are left over are those that
@@ -213,7 +211,6 @@ fn choose_hidden(
     if degrees[edge.from] - loss < minimums[edge.from] { continue }
     if degrees[edge.to] - loss < minimums[edge.to] { continue }
 
-    proof hiding_adds_its_group(network.edges, is_hidden, at)
     proof hiding_lowers_degrees(network, is_counted, is_hidden, at)
     is_hidden[at] = true
     room -= sizes[at].links

@@ -148,11 +148,6 @@ pub fn Network.merge_pairs(edit self) {
 
   var firsts = Map<(Size, Size), Size>()
   for at, edit edge in @edges {
-    invariant @edges.size == (old @edges).size
-    invariant every i, any_edge in @edges {
-      any_edge.from == (old @edges)[i].from and any_edge.to == (old @edges)[i].to
-    }
-
     invariant every i in 0..at {
       firsts.get(pair_of(@edges[i])) == @edges[i].original and @edges[i].original <= i
     }

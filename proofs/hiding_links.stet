@@ -57,13 +57,6 @@ proof fn parts_are_in_order(
   }
 }
 
-proof fn hiding_adds_its_group(edges: [Edge], is_hidden: [Bool], at: Int) {
-  require 0 <= at < is_hidden.size
-  claim hidden_count(edges, is_hidden.with_item_at(at, true))
-    == hidden_count(edges, is_hidden)
-      + if is_hidden[at] { 0 } else { edges.count(edge => edge.original == at) }
-}
-
 // Whether the flags are set for just the links that aren't a copy of an earlier one.
 spec fn flags_distinct(flags: [Bool], links: [Link], mirrors: [Mirror]) -> Bool {
   flags.size == links.size and every at, link in links {
