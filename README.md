@@ -2,8 +2,8 @@
 Splits a network's links into a part to train on and a part to test predictions against. A careless
 split strands members, or leaves the reverse of a hidden link in plain view. This one protects a
 random spanning forest, and hides each link along with its duplicates and mirrors. It can also hide
-a few links of each member, to score a recommender user by user, or whole members, to test
-predictions about newcomers.
+all the links between two members together, a few links of each member, to score a recommender user
+by user, or whole members, to test predictions about newcomers.
 
 Add it to your program with `stet add PATH/TO/THIS/FOLDER graphs/holdout`, and then:
 
@@ -45,8 +45,8 @@ in place of "child of" would be reported. demo/main.stet is a longer program, wh
 recommender.
 
 ## Hiding links
-`hide_links(links, mirrors, target, edit rng, minimum)` returns `train`, `test`, `shortfall` and
-`unmatched_relations`.
+`hide_links(links, mirrors, target, edit rng, minimum, whole_pairs)` returns `train`, `test`,
+`shortfall` and `unmatched_relations`.
 - `Mirror("parent of", "child of")` says that "a parent of b" and "b child of a" are one fact.
   Declare `Mirror.symmetric` for a relation without a direction, or its reverse can stay in
   training. You can declare up to `max_mirrors`, which is 2^30.
@@ -63,6 +63,46 @@ recommender.
   first, without regard to minimums or copies, and the other links are tried once each. With a
   minimum above 1, the forest can hold many links that could have gone, and on a large network other
   random numbers help only a little.
+
+## Hiding whole pairs
+Pass `whole_pairs: true` to `hide_links` when two members can have several kinds of link, and one
+gives another away. "ann viewed tea" and "ann bought tea" are different facts, so they aren't
+mirrors, but a model that guesses one from the other scores well and has learned nothing. Leave it
+off if that guess is what you want to test, as in which views become purchases.
+
+```stet
+import graphs/holdout { Link }
+import random
+
+fn main() {
+  var links = List<Link>()
+  for user in ["ann", "bo"] {
+    for item in ["tea", "jam"] {
+      links.push(Link(user, "viewed", item))
+      links.push(Link(user, "bought", item))
+    }
+  }
+
+  var rng = random.new(7)
+  split = holdout.hide_links(links, [], 3, edit rng, whole_pairs: true)
+  for link in split.test { Console.print("{link.from} {link.relation} {link.to}") }
+  Console.print("short by {split.shortfall}")
+}
+```
+```text
+bo viewed tea
+bo bought tea
+short by 1
+```
+- A *pair* is all the links between the same two members, whatever their relation and whichever way
+  they point. No mirror has to be declared for that. A member's links to themselves are one pair.
+- `target` and `shortfall` still count links as you listed them.
+- `minimum` still counts links too, so a pair stays unless both its ends can spare all of it. Go on
+  declaring your mirrors, or a link and its reverse count as two toward a minimum.
+- Each pair gets one turn at random, however many links it has. But a pair with many links is less
+  likely to fit in what's left of the target, or to leave its ends their minimum.
+- If you split `train` again for validation, pass the option again. The split per owner doesn't have
+  it, and the splits by member never part a pair.
 
 ## Hiding a few links of each member
 `hide_links_per_owner(links, mirrors, under_test, quota, edit rng, minimum)` returns `train`,
@@ -148,7 +188,7 @@ that the claims use. A link's *copies* are its duplicates and mirrors, even by a
 - `Link(…)`, `Mirror(…)` and `Mirror.symmetric` keep names as you give them, even empty ones, and
   names are compared byte for byte.
 - The parts together are exactly the links that you passed in, and each keeps their order.
-- When links are hidden, up to a target or per owner:
+- When links are hidden, up to a target (with or without `whole_pairs`) or per owner:
   - No test link has a copy in training.
   - Members who were connected, in either direction, are still connected in training. So anyone who
     had a link to someone else still appears there, whatever their minimum.
@@ -160,10 +200,13 @@ that the claims use. A link's *copies* are its duplicates and mirrors, even by a
     make no difference to it.
 - With a target:
   - The size of `test` and the shortfall add up to the target, which is never passed.
+  - With `whole_pairs`, no two members have a link between them in `test` and another in `train`.
   - It falls short only when nothing but a forest is left to spare. Set aside the training links
     that have too many copies to fit in the shortfall, and those with an end that has no more than
-    its minimum, and the rest form no cycle. That doesn't make the shortfall the least possible,
-    since another forest or order may do better.
+    its minimum, and the rest form no cycle. With `whole_pairs`, set aside the pairs that have too
+    many links to fit, and those that an end needs for its minimum, and the other pairs form no
+    cycle. That doesn't make the shortfall the least possible, since another forest or order may do
+    better.
 - Per owner:
   - No side link is hidden, and nobody owns more of the test links than the quota, counting a link
     and all its copies as one.
@@ -187,6 +230,10 @@ that the claims use. A link's *copies* are its duplicates and mirrors, even by a
   in the forest nor how early it's tried, and a small target doesn't favor links on short cycles.
   A split per owner has such a model too. There a link's place and its copies don't change how often
   it's hidden, and two owners who compete for an item's last spare link each get it half the time.
+- Which whole pairs are hidden. That model shuffles the pairs, so a pair with many links is no more
+  often in the forest, and is tried no earlier, than a pair with one.
+- `whole_pairs` is off unless you ask for it, and without it a seed gives the split that it gave
+  before there was such an option. That's checked by the model, and by three recorded splits.
 - The report changes no split. Those models take no account of it, and give the same parts and
   leave the generator in the same state.
 - Each member, and each pair of members, is hidden as often as another. A member's number of links
@@ -195,5 +242,6 @@ that the claims use. A link's *copies* are its duplicates and mirrors, even by a
   minimum is 1.
 - Splits of a million links, and with a million mirrors, finish with the right counts, and those
   with a million mirrors give the right report. That includes a split per owner in which one member
-  owns every link, and 10,000 relations are under test.
+  owns every link, and 10,000 relations are under test, and one of whole pairs in which all the
+  links are in three pairs.
 - Adding the package warns of no unproved guard, and the examples above print what they show.

@@ -5,6 +5,8 @@
 //     split = holdout.hide_links(links, mirrors, links.size / 10, edit rng)
 //     if split.shortfall > 0 { Log.line("{split.shortfall} links couldn't be hidden") }
 //     for name in split.unmatched_relations { Log.line("no link has the relation {name}") }
+//
+// Pass `whole_pairs: true` as well if one link between two members would give another away.
 
 pub module
 

@@ -160,8 +160,8 @@ pub fn Network.merge_pairs(edit self) {
 
 fn pair_of(edge: Edge) -> (Size, Size) { (min(edge.from, edge.to), max(edge.from, edge.to)) }
 
-// Returns the positions of the originals in a random order. Copies are left out, so that a link's
-// chances don't depend on how often it was written down.
+// Returns the positions of the originals in a random order. The rest of each group is left out, so
+// that a link's chances don't depend on how often it was written down, nor a pair's on its size.
 pub fn Network.shuffled_originals(self, edit rng: random.Rng) -> List<Size> {
   claim every at in result { at < @edges.size and @edges[at].original == at }
   claim every at, edge in @edges {
