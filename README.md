@@ -177,23 +177,27 @@ disconnected, and no minimum is kept.
 A link in `one_new` may lead to a stranded member, and then training has seen neither of its ends.
 
 To hide both, or to make a validation set, call `hide_links` on an earlier split's `train`. Equal
-links always share a part, so `Set.of(split.test).has(link)` sorts your own rows, with their weights
-or dates. A million links take about half a second, or a second if few of them share members.
+links always share a part. So to sort your own rows, with their weights or dates, build
+`hidden = Set.of(split.test)` once, and ask `hidden.has(link)` for each row. A million links take
+about half a second, or a second if few of them share members.
 
 ## What's proved
 These hold for every input, given the claims of Stet's own libraries. terms.stet defines the words
-that the claims use. A link's *copies* are its duplicates and mirrors, even by a chain of mirrors.
-- Every call ends without a panic, unless it runs out of room: of memory, or of a Map's 2^32 - 1
-  entries. It reads nothing but its arguments.
+that the claims use. A link's *copies* are its duplicates, and its mirrors by any chain of those
+that you declared.
+- Every call ends without a panic, unless it fails a check at run time (below), runs out of memory
+  or passes a Map's 2^32 - 1 entries. It reads nothing but its arguments.
 - `Link(…)`, `Mirror(…)` and `Mirror.symmetric` keep names as you give them, even empty ones, and
   names are compared byte for byte.
 - The parts together are exactly the links that you passed in, and each keeps their order.
 - When links are hidden, up to a target (with or without `whole_pairs`) or per owner:
   - No test link has a copy in training.
-  - Members who were connected, in either direction, are still connected in training. So anyone who
-    had a link to someone else still appears there, whatever their minimum.
+  - Members who were connected are still connected in training, if you ignore which way links point.
+    So anyone who had a link to someone else still appears there, whatever their minimum. A path
+    that follows the links' direction may be lost.
   - A member who loses a link has at least their minimum of links in `train`, counting a link and
-    all its copies as one. In a split per owner, that's without side links.
+    all its copies as one. That counts links and not neighbors, and they needn't have the relation
+    that was lost. In a split per owner, side links don't count.
   - `unmatched_relations` has every name that's in a mirror or under test and that no link has as
     its relation, and no other. Each comes once, where it's first given: the mirrors come first,
     each with its relation before its inverse. So the seed, the target, the quota and the minimum
@@ -201,28 +205,28 @@ that the claims use. A link's *copies* are its duplicates and mirrors, even by a
 - With a target:
   - The size of `test` and the shortfall add up to the target, which is never passed.
   - With `whole_pairs`, no two members have a link between them in `test` and another in `train`.
-  - It falls short only when nothing but a forest is left to spare. Set aside the training links
-    that have too many copies to fit in the shortfall, and those with an end that has no more than
-    its minimum, and the rest form no cycle. With `whole_pairs`, set aside the pairs that have too
-    many links to fit, and those that an end needs for its minimum, and the other pairs form no
-    cycle. That doesn't make the shortfall the least possible, since another forest or order may do
-    better.
+  - If it falls short, the *spare* links form no cycle, counting a link and its copies as one. A
+    training link is spare if it fits in the shortfall with its copies, and both its ends would keep
+    their minimum without them. With `whole_pairs`, the same goes for pairs.
 - Per owner:
   - No side link is hidden, and nobody owns more of the test links than the quota, counting a link
     and all its copies as one.
   - `shortfalls` has just the owners who got fewer than the quota, each with how many fewer, in the
     order that members first appear.
-  - Owners fall short only when nothing but a forest is left to spare. Of the owned links in
-    training, set aside those with an owner whose quota is full, and those with an end that has no
-    more than its minimum. The rest form no cycle, even with the help of side links.
+  - No spare link is on a cycle made of just spare links and side links. Here a training link is
+    spare if it has an owner, all its owners fell short, and both its ends would keep their minimum
+    without it.
+- The two rules on spare links don't make a shortfall the least possible. Another forest or order
+  may do better.
 - When members are hidden:
-  - No newcomer appears in training, each link's part is set by how many of its ends are new, and
-    `stranded` is exact.
+  - No newcomer appears in training, and each link's part is set by how many of its ends are new.
+  - `stranded` has just the other members who appear nowhere in training.
   - The newcomers and the shortfall add up to what you asked for. A random split falls short only if
-    everyone is hidden, and a named one hides just the names that are in some link.
+    everyone is hidden. A named one hides each of your names that's in some link, and nobody else.
 
 ## What's checked at run time
-`hide_links` and `hide_links_per_owner` panic if they're given more than `max_mirrors` mirrors.
+`hide_links` and `hide_links_per_owner` panic if they're given more than `max_mirrors` mirrors. A
+target, a quota or a minimum is a `Size`, so passing a negative one panics too.
 
 ## What's only tested
 - Which links are hidden. It matches a plain model that shuffles the distinct links once for the
@@ -236,8 +240,8 @@ that the claims use. A link's *copies* are its duplicates and mirrors, even by a
   before there was such an option. That's checked by the model, and by three recorded splits.
 - The report changes no split. Those models take no account of it, and give the same parts and
   leave the generator in the same state.
-- Each member, and each pair of members, is hidden as often as another. A member's number of links
-  makes no difference.
+- `hide_members` picks each member as often as another, however many links they have, and any two
+  members together as often as any other two.
 - A seed repeats its split, the next call with the same generator draws afresh, and the usual
   minimum is 1.
 - Splits of a million links, and with a million mirrors, finish with the right counts, and those
