@@ -23,6 +23,10 @@ pub data LinkSplit {
   // The names in the mirrors that no link has as its relation, once each, in the order that the
   // mirrors first give them. If one is a misspelling, training may hold the reverse of a test link.
   unmatched_relations: List<Text> = [],
+
+  // The test links whose two members still have a link between them in training, whatever its
+  // relation or direction. They're in the order of `test`, duplicates included.
+  exposed: List<Link> = [],
 }
 
 // The links in training that neither the target nor a minimum keeps there. Each would fit in the

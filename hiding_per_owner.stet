@@ -14,6 +14,10 @@ pub data OwnerSplit {
   // The names in the mirrors, and then those under test, that no link has as its relation. Each
   // comes once, where it's first given.
   unmatched_relations: List<Text>,
+
+  // The test links whose two members still have a link between them in training, whatever its
+  // relation or direction. They're in the order of `test`, duplicates included.
+  exposed: List<Link> = [],
 }
 
 // The owned links in training that neither a quota nor a minimum keeps there. All their owners fell
