@@ -105,6 +105,15 @@ pub fn hide_links_per_owner(
   }
 
   claim result.unmatched_relations.all_distinct(name => name)
+  claim result.exposed == exposed_in(result.test, result.train)
+
+  // A test link that isn't reported can't be looked up in training, in either direction.
+  claim every hidden in result.test {
+    result.exposed.has(hidden) or every seen in result.train {
+      not (seen.from == hidden.from and seen.to == hidden.to)
+        and not (seen.from == hidden.to and seen.to == hidden.from)
+    }
+  }
 
   network = Network(links, mirrors, under_test)
   sides = network.side_edges()

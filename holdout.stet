@@ -21,9 +21,9 @@ import ./link as declared
 import ./network { Edge, Network, counted_in_group, is_counted_at, is_original_at }
 import ./terms {
   appears_in, are_copies, are_in_one_pair, go_together, outside_pair, is_forest_of_pairs,
-  connected_members_appear, copies_share_owners, crosses_alone, degree_of, has_owner, is_cut_off,
-  is_forest, is_forest_beside, members_in, new_ends, number_owned, owned_degree_of, owns, touches,
-  unmatched_in,
+  connected_members_appear, copies_share_owners, crosses_alone, degree_of, exposed_in, has_owner,
+  is_cut_off, is_forest, is_forest_beside, members_in, new_ends, number_owned, owned_degree_of,
+  owns, touches, unmatched_in,
 }
 
 pub type Link = declared.Link

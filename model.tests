@@ -55,6 +55,11 @@ pub fn spellings(link: Link, mirrors: [Mirror]) -> List<Link> {
 // The two members that a link is between, or the one, if it's from a member to themselves.
 pub fn pair_of(link: Link) -> Set<Text> { Set.of([link.from, link.to]) }
 
+// Each test link whose two members still have a link between them in training.
+pub fn exposed(test: [Link], train: [Link]) -> List<Link> {
+  test.filter(hidden => train.map(seen => pair_of(seen)).has(pair_of(hidden)))
+}
+
 // Each member of whom the link says "that member, a relation under test, someone".
 pub fn owners(link: Link, mirrors: [Mirror], under_test: [Text]) -> Set<Text> {
   tested = spellings(link, mirrors).filter(spelling => under_test.has(spelling.relation))

@@ -26,6 +26,11 @@ pub spec fn are_in_one_pair(a: Link, b: Link) -> Bool {
   (a.from == b.from and a.to == b.to) or (a.from == b.to and a.to == b.from)
 }
 
+// The test links whose two members also have a link between them in training.
+pub spec fn exposed_in(test: [Link], train: [Link]) -> [Link] {
+  test.filter(hidden => train.any(seen => are_in_one_pair(hidden, seen)))
+}
+
 // The links that would be left if one link's whole pair were hidden.
 pub spec fn outside_pair(link: Link, links: [Link]) -> [Link] {
   links.filter(other => not are_in_one_pair(link, other))

@@ -166,6 +166,7 @@ test "a split of any network keeps the rules" (
   split = split_of(links, mirrors, target, seed, minimum_from(usual, for_ann))
   model.expect_shared_out(links, mirrors, [split.train, split.test])
   expect split.test.size + split.shortfall == target
+  expect split.exposed == model.exposed(split.test, split.train)
   for member in model.members_of(links) {
     expect model.reached(member, split.train) == model.reached(member, links)
     required =

@@ -180,6 +180,7 @@ test "a split of any network keeps the rules" (drawn: Drawn, for_ann: Few) {
   model.expect_shared_out(links, mirrors, [split.train, split.test])
   expect model.owned_links(split.test, mirrors, under_test) == split.test
   expect split.unmatched_relations == model.unmatched_relations(links, mirrors, under_test)
+  expect split.exposed == model.exposed(split.test, split.train)
 
   counted = model.owned_links(split.train, mirrors, under_test)
   var fell_short = List<Text>()

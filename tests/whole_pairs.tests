@@ -137,6 +137,7 @@ test "a split of any network into whole pairs keeps the rules" (
   }
 
   expect split.test.size + split.shortfall == target
+  expect split.exposed.is_empty()
   expect split.unmatched_relations == model.unmatched_relations(links, mirrors)
   for member in model.members_of(links) {
     expect model.reached(member, split.train) == model.reached(member, links)
