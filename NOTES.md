@@ -26,6 +26,9 @@ None.
     training. A pair is all the links between the same two members, whatever their relation and
     direction. All of a member's links to themselves are one pair.
 13. Without whole pairs, a seed gives the split that it gave before there was such an option.
+14. When links are hidden, I'm told of every exposed link, and of no other. That's a test link whose
+    two members still have a link between them in training, whatever its relation or direction. A
+    link to oneself is exposed if that member has another such link in training.
 
 ## Other rules
 - Names of members and relations are compared byte for byte, and any text is a name, even an empty
@@ -37,6 +40,7 @@ None.
   count, whichever part they land in, so the seed, the target, the quota and the minimum make no
   difference to it.
 - A relation under test that no link has is reported even if its mirrors give links an owner.
+- An exposed link is only reported, and stays in the test part.
 - The forest stays protected, even where that causes a shortfall.
 - The target counts duplicates and mirrors.
 - A minimum doesn't count duplicates and mirrors. A member who starts below theirs keeps every link.

@@ -26,6 +26,7 @@ fn main() {
 
   split = holdout.hide_links(links, mirrors, 4, edit rng)
   Console.print("train {split.train.size}, test {split.test.size}, short by {split.shortfall}")
+  Console.print("exposed {split.exposed.size}")
   for name in split.unmatched_relations {
     Console.print("check the mirrors: no link has the relation \"{name}\"")
   }
@@ -37,6 +38,7 @@ fn main() {
 ```
 ```text
 train 4, test 2, short by 2
+exposed 0
 one end new 4, both 2
 stranded 1
 ```
@@ -46,7 +48,7 @@ recommender.
 
 ## Hiding links
 `hide_links(links, mirrors, target, edit rng, minimum, whole_pairs)` returns `train`, `test`,
-`shortfall` and `unmatched_relations`.
+`shortfall`, `exposed` and `unmatched_relations`.
 - `Mirror("parent of", "child of")` says that "a parent of b" and "b child of a" are one fact.
   Declare `Mirror.symmetric` for a relation without a direction, or its reverse can stay in
   training. You can declare up to `max_mirrors`, which is 2^30.
@@ -55,6 +57,11 @@ recommender.
   refused, because one list of mirrors may serve many networks, a chain may run through it, or an
   earlier split may have taken its last link. The report can't show a mirror that you never
   declared, or a wrong name that some link happens to have, so an empty one doesn't rule out a leak.
+- Check `exposed`. It lists each test link whose two members still have a link between them in
+  training, whatever its relation or direction, in the order of `test` and with its duplicates. A
+  link to oneself is exposed if that member has another such link in training. The package can't
+  know whether one link gives another away, so that's for you to judge. A view may give away a
+  purchase, and a mirror that's missing or written the wrong way round leaves a link's twin behind.
 - `target` counts links as you listed them, with their duplicates and mirrors. A link whose copies
   would fill much of the target is hidden less often than others, and never if they'd pass it.
 - `minimum` is how many links each member keeps, not counting duplicates and mirrors. It's 1 unless
@@ -96,6 +103,7 @@ short by 1
 ```
 - A *pair* is all the links between the same two members, whatever their relation and whichever way
   they point. No mirror has to be declared for that. A member's links to themselves are one pair.
+- No test link is exposed.
 - `target` and `shortfall` still count links as you listed them.
 - `minimum` still counts links too, so a pair stays unless both its ends can spare all of it. Go on
   declaring your mirrors, or a link and its reverse count as two toward a minimum.
@@ -106,8 +114,8 @@ short by 1
 
 ## Hiding a few links of each member
 `hide_links_per_owner(links, mirrors, under_test, quota, edit rng, minimum)` returns `train`,
-`test`, `shortfalls` and `unmatched_relations`. This hides one purchase of each user, and then
-another from that training part for validation:
+`test`, `shortfalls`, `exposed` and `unmatched_relations`. This hides one purchase of each user, and
+then another from that training part for validation:
 
 ```stet
 import graphs/holdout { Link }
@@ -134,6 +142,7 @@ fn main() {
 fn show(part: Str, split: holdout.OwnerSplit) {
   Console.print("{part}: {split.test.map(link => "{link.from}'s {link.to}").join(", ")}")
   for user, shortfall in split.shortfalls { Console.print("  {user} is short by {shortfall}") }
+  for link in split.exposed { Console.print("  {link.from}'s {link.to} is exposed") }
   for name in split.unmatched_relations { Console.print("  no link has the relation \"{name}\"") }
 }
 ```
@@ -160,6 +169,8 @@ validation: cy's tea, ann's jam, bo's ham
   another forest or order might have done better.
 - Check `unmatched_relations`. After the mirrors' names, it lists the relations under test that no
   link has. A misspelled one has no owners, so `shortfalls` won't show it.
+- Check `exposed`, as for `hide_links`. Side links stay in training, so a hidden purchase's view
+  always does.
 
 ## Hiding members
 `hide_members(links, target, edit rng)` picks members at random, and
@@ -198,13 +209,16 @@ that you declared.
   - A member who loses a link has at least their minimum of links in `train`, counting a link and
     all its copies as one. That counts links and not neighbors, and they needn't have the relation
     that was lost. In a split per owner, side links don't count.
+  - `exposed` has just the test links whose two members have a link between them in `train`, in the
+    order of `test` and with their duplicates.
   - `unmatched_relations` has every name that's in a mirror or under test and that no link has as
     its relation, and no other. Each comes once, where it's first given: the mirrors come first,
     each with its relation before its inverse. So the seed, the target, the quota and the minimum
     make no difference to it.
 - With a target:
   - The size of `test` and the shortfall add up to the target, which is never passed.
-  - With `whole_pairs`, no two members have a link between them in `test` and another in `train`.
+  - With `whole_pairs`, no two members have a link between them in `test` and another in `train`,
+    and `exposed` is empty.
   - If it falls short, the *spare* links form no cycle, counting a link and its copies as one. A
     training link is spare if it fits in the shortfall with its copies, and both its ends would keep
     their minimum without them. With `whole_pairs`, the same goes for pairs.

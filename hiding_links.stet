@@ -138,9 +138,11 @@ pub fn hide_links(
   proof training_has_kept_degrees(links, mirrors, whole_pairs, network, is_counted, is_hidden)
   proof connected_members_appear(links, train)
   shortfall = target - test.size
-  prove shortfall >= 0          // So the claim about the shortfall doesn't rest on a guard.
+  prove shortfall >= 0  // So the claim about the shortfall doesn't rest on a guard.
+  exposed = if whole_pairs { List<Link>() } else { exposed_links(links, network, is_hidden) }
   spec whole_network = network  // The report is about to be moved out of it.
-  split = LinkSplit { train, test, shortfall, unmatched_relations: network.unmatched_relations }
+  unmatched_relations = network.unmatched_relations
+  split = LinkSplit { train, test, shortfall, unmatched_relations, exposed }
   proof spare_links_are_protected(
     split, links, mirrors, minimum, whole_pairs, whole_network, is_counted, is_hidden, is_protected,
     minimums, target,
@@ -170,6 +172,35 @@ fn share_out(links: [Link], network: Network, is_hidden: [Bool]) -> (List<Link>,
   }
 
   (train, test)
+}
+
+// Returns the hidden links whose two members also have a link between them that isn't hidden.
+fn exposed_links(links: [Link], network: Network, is_hidden: [Bool]) -> List<Link> {
+  proved require network.is_numbering_of(links) and is_hidden.size == links.size
+
+  spec train = part_of(links, network.edges, is_hidden, false, links.size)
+  claim result == exposed_in(part_of(links, network.edges, is_hidden, true, links.size), train)
+
+  var trained_pairs = Set<(Size, Size)>()
+  for at, edge in network.edges {
+    invariant every pair: (Size, Size) {
+      trained_pairs.has(pair) == any i in 0..at {
+        not is_gone(network.edges[i], is_hidden) and pair_of(network.edges[i]) == pair
+      }
+    }
+
+    if not is_hidden[edge.original] { trained_pairs.add(pair_of(edge)) }
+  }
+
+  var exposed = List<Link>()
+  for at, edge in network.edges {
+    invariant exposed == exposed_in(part_of(links, network.edges, is_hidden, true, at), train)
+
+    prove trained_pairs.has(pair_of(edge)) == train.any(seen => are_in_one_pair(links[at], seen))
+    if is_hidden[edge.original] and trained_pairs.has(pair_of(edge)) { exposed.push(links[at]) }
+  }
+
+  exposed
 }
 
 // Goes through the originals in `order`, and hides each one that's eligible and fits in the target

@@ -137,8 +137,10 @@ pub fn hide_links_per_owner(
   proof shortfalls_are_exact(
     links, mirrors, under_test, network, is_hidden, rooms, quota, shortfalls,
   )
+  exposed = exposed_links(links, network, is_hidden)
   spec whole_network = network  // The report is about to be moved out of it.
-  split = OwnerSplit { train, test, shortfalls, unmatched_relations: network.unmatched_relations }
+  unmatched_relations = network.unmatched_relations
+  split = OwnerSplit { train, test, shortfalls, unmatched_relations, exposed }
   proof spare_owned_links_are_protected(
     split, links, mirrors, under_test, minimum, whole_network, is_hidden, is_protected, minimums,
     rooms,

@@ -4,6 +4,7 @@
 //     mirrors = [Mirror("parent of", "child of"), Mirror.symmetric("friend of")]
 //     split = holdout.hide_links(links, mirrors, links.size / 10, edit rng)
 //     if split.shortfall > 0 { Log.line("{split.shortfall} links couldn't be hidden") }
+//     if split.exposed.size > 0 { Log.line("training may give {split.exposed.size} links away") }
 //     for name in split.unmatched_relations { Log.line("no link has the relation {name}") }
 //
 // Pass `whole_pairs: true` as well if one link between two members would give another away.
@@ -18,7 +19,7 @@ part hiding_links, hiding_members, hiding_per_owner, proofs/hiding_links, proofs
 import random
 import ./forest { has_no_cycle, is_only_exit, random_forest, spans }
 import ./link as declared
-import ./network { Edge, Network, counted_in_group, is_counted_at, is_original_at }
+import ./network { Edge, Network, counted_in_group, is_counted_at, is_original_at, pair_of }
 import ./terms {
   appears_in, are_copies, are_in_one_pair, go_together, outside_pair, is_forest_of_pairs,
   connected_members_appear, copies_share_owners, crosses_alone, degree_of, exposed_in, has_owner,

@@ -158,7 +158,8 @@ pub fn Network.merge_pairs(edit self) {
   }
 }
 
-fn pair_of(edge: Edge) -> (Size, Size) { (min(edge.from, edge.to), max(edge.from, edge.to)) }
+// An edge's two members, whichever way it points.
+pub fn pair_of(edge: Edge) -> (Size, Size) { (min(edge.from, edge.to), max(edge.from, edge.to)) }
 
 // Returns the positions of the originals in a random order. The rest of each group is left out, so
 // that a link's chances don't depend on how often it was written down, nor a pair's on its size.

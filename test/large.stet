@@ -46,6 +46,7 @@ fn main() {
   parallel = List.filled_by(size, n => Link("ann", "r{n}", "bo"))
   halves = holdout.hide_links(parallel, chain, size, edit rng)
   if (halves.test.size - halves.train.size).abs() > 1 { panic("a chain of mirrors was misread") }
+  if halves.exposed != halves.test { panic("one half exposes the other") }
   if halves.unmatched_relations != ["r{size}"] { panic("only the chain's end is unmatched") }
 
   unrelated = holdout.hide_links(links, chain, size, edit rng)

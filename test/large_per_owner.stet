@@ -30,6 +30,7 @@ fn split_a_shop(size: Size) {
   }
 
   if not split.shortfalls.is_empty() { panic("nobody is short") }
+  if not split.exposed.is_empty() { panic("no two links share both members") }
 }
 
 // Ann has ten links to each item, and can spare nine.
@@ -38,6 +39,7 @@ fn split_one_owner(size: Size) {
   links = List.filled_by(size, n => Link("ann", relations[n % relations.size], "item {n / 10}"))
   split = timed_split("one owner, many relations", links, [], relations, size)
   if split.shortfalls != Map.of_pairs([("ann", size / 10)]) { panic("ann's shortfall is wrong") }
+  if split.exposed != split.test { panic("the tenth link exposes the other nine") }
 }
 
 // No two links share a member, so each has two owners who fall short.
