@@ -172,6 +172,54 @@ validation: cy's tea, ann's jam, bo's ham
 - Check `exposed`, as for `hide_links`. Side links stay in training, so a hidden purchase's view
   always does.
 
+### Without exposed links
+Split only the purchases, and then add to training the other links whose two members have no test
+link:
+
+```stet
+import graphs/holdout { Link }
+import random
+
+fn main() {
+  var links = List<Link>()
+  for user in ["ann", "bo", "cy"] {
+    for item in ["tea", "jam", "ham"] {
+      links.push(Link(user, "viewed", item))
+      links.push(Link(user, "bought", item))
+    }
+  }
+
+  purchases = links.filter(link => link.relation == "bought")
+  others = links.filter(link => link.relation != "bought")
+  var rng = random.new(7)
+
+  split = holdout.hide_links_per_owner(purchases, [], ["bought"], 1, edit rng)
+  tested = Set.of(split.test.map(pair_of))
+  train = split.train + others.filter(link => not tested.has(pair_of(link)))
+
+  for hidden in split.test {
+    left = train.count(link => pair_of(link) == pair_of(hidden))
+    Console.print("{hidden.from} bought {hidden.to}: {left} links between them in training")
+  }
+
+  Console.print("{train.size} of {links.size} links are left to train on")
+}
+
+// A link's two members, whichever way it points.
+fn pair_of(link: Link) -> (Text, Text) {
+  if link.from < link.to { (link.from, link.to) } else { (link.to, link.from) }
+}
+```
+```text
+ann bought ham: 0 links between them in training
+bo bought ham: 0 links between them in training
+cy bought tea: 0 links between them in training
+12 of 18 links are left to train on
+```
+The views of the hidden purchases are in neither part. The forest is now made of purchases alone, so
+more owners may fall short. And `exposed` only covers the links that you passed in, so it still shows
+a leak among those, but none that you add afterward.
+
 ## Hiding members
 `hide_members(links, target, edit rng)` picks members at random, and
 `hide_named_members(links, Set.of(["ann", "bo"]))` hides those that you name. What's left may be
