@@ -155,6 +155,34 @@ test "neither a purchase's place nor its copies change its chance" {
   for link in purchases { expect 420 <= times_hidden[link] <= 580 }
 }
 
+// These were recorded before owners had to keep links of their own. Every owner here owns all their
+// links that count, so that rule mustn't change them.
+test "a seed gives the split that it always has" {
+  var links = List<Link>()
+  for buyer in ["ann", "bo", "cy", "di"] {
+    for item in ["tea", "jam", "ham", "pie"] {
+      links.push(Link(buyer, "bought", item))
+      links.push(Link(item, "sold to", buyer))
+    }
+
+    links.append(between(buyer, "friend of", "ann bo cy di") + between(buyer, "viewed", "tea"))
+  }
+
+  recorded: List<List<Int>> = [
+    [4, 5, 6, 7, 22, 24, 26, 27, 30, 31, 45, 46, 48],
+    [8, 9, 17, 18, 21, 30, 31, 36, 45, 46, 50],
+    [0, 1, 8, 17, 18, 22, 36, 37, 49, 50],
+  ]
+
+  mirrors = [Mirror("bought", "sold to"), Mirror.symmetric("friend of")]
+  for_items: Map<Text, Size> = Map.of_pairs([("tea", 2), ("jam", 2), ("ham", 2), ("pie", 2)])
+  minimum = Minimum { links: 6, by_member: for_items }
+  for at, positions in recorded {
+    split = split_of(links, mirrors, ["bought", "friend of"], 3, at + 1, minimum)
+    expect split.test == positions.map(position => links[position])
+  }
+}
+
 type Few = Int where 0 <= it <= 3
 
 // A network and the rest of a call's arguments.
