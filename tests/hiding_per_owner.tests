@@ -133,6 +133,32 @@ test "losing a link that you don't own uses none of your quota" (seed: Int) {
   expect split.test == follows and short(split) == []
 }
 
+test "having a follower doesn't let a member lose their only follow" (seed: Int) {
+  ring = [("ann", "bo"), ("bo", "cy"), ("cy", "ann")].map(((a, b)) => Link(a, "follows", b))
+  split = split_of(ring, [], ["follows"], 1, seed, Minimum {})
+  expect split.test.is_empty() and short(split) == ["ann by 1", "bo by 1", "cy by 1"]
+
+  free = split_of(ring, [], ["follows"], 1, seed, Minimum { links: 0 })
+  [hidden] = free.test else panic("a ring can spare one link")
+  others = ["ann", "bo", "cy"].filter(name => name != hidden.from)
+  expect short(free) == others.map(name => "{name} by 1")
+}
+
+test "each owner keeps their own minimum of follows, with duplicates counted once" (seed: Int) {
+  cys = between("cy", "follows", "ann ann")
+  links = between("ann", "follows", "bo cy")
+    + between("bo", "follows", "ann cy")
+    + cys
+    + between("ann bo cy", "from", "york")
+  split = split_of(links, [], ["follows"], 2, seed, Minimum {})
+  expect split.test.map(link => "{link.from} {link.relation}") == ["ann follows", "bo follows"]
+  expect short(split) == ["ann by 1", "bo by 1", "cy by 2"]
+
+  free = split_of(links, [], ["follows"], 2, seed, Minimum { by_member: Map.of_pairs([("cy", 0)]) })
+  expect free.test.map(link => link.from) == ["ann", "bo", "cy", "cy"] and free.test[2..] == cys
+  expect short(free) == ["ann by 1", "bo by 1", "cy by 1"]
+}
+
 test "the largest quota is reported exactly, and an empty network has no owners" (seed: Int) {
   expect split_of(between("ann", "likes", "ann"), [], ["likes"], 1 << 56, seed).shortfalls["ann"]
     == (1 << 56) - 1
