@@ -64,6 +64,20 @@ pub fn hide_links_per_owner(
     }
   }
 
+  claim every member: Text {
+    if result.test.any(link => owns(member, link, mirrors, under_test)) {
+      number_owned(member, result.train, mirrors, under_test) >= minimum.for_member(member)
+    }
+  }
+
+  // Nobody is tested with none of their own links left to learn from, unless their minimum is 0.
+  claim every member: Text {
+    if result.test.any(link => owns(member, link, mirrors, under_test)) {
+      minimum.for_member(member) == 0
+        or result.train.any(link => owns(member, link, mirrors, under_test))
+    }
+  }
+
   // Whatever the minimum, nobody who had a link to someone else vanishes from training.
   claim every link in links {
     if link.from != link.to {

@@ -229,7 +229,10 @@ pub fn training_per_owner(
     has_room = owners(link, mirrors, under_test)
       .all(owner => { number_owned(owner, hidden, mirrors, under_test) < quota })
 
-    if keeps_minimums and has_room {
+    keeps_own = owners(link, mirrors, under_test)
+      .all(owner => { number_owned(owner, rest, mirrors, under_test) >= minimum })
+
+    if keeps_minimums and keeps_own and has_room {
       train = rest
       hidden.push(link)
     }

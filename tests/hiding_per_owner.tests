@@ -240,12 +240,17 @@ test "a split of any network keeps the rules" (drawn: Drawn, for_ann: Few) {
   var fell_short = List<Text>()
   for member in Set.of(links.flat_map(link => [link.from, link.to])) {
     expect model.reached(member, split.train) == model.reached(member, links)
+    required = if member == "ann" { for_ann } else { drawn.minimum }
     if model.members_of(split.test).has(member) {
-      expect model.degree(member, counted, mirrors)
-        >= if member == "ann" { for_ann } else { drawn.minimum }
+      expect model.degree(member, counted, mirrors) >= required
     }
 
-    room = drawn.quota - model.number_owned(member, split.test, mirrors, under_test)
+    lost = model.number_owned(member, split.test, mirrors, under_test)
+    if lost > 0 {
+      expect model.number_owned(member, split.train, mirrors, under_test) >= required
+    }
+
+    room = drawn.quota - lost
     expect room >= 0
     if room > 0 and model.number_owned(member, links, mirrors, under_test) > 0 {
       fell_short.push("{member} by {room}")
