@@ -25,10 +25,13 @@ None.
 12. With whole pairs, no two members have a link between them in the test part and another in
     training. A pair is all the links between the same two members, whatever their relation and
     direction. All of a member's links to themselves are one pair.
-13. Without whole pairs, a seed gives the split that it gave before there was such an option.
+13. A seed gives the split that it always has. The one exception is a split per owner in which some
+    owner is also an end of a link that only its other end owns, which rule 15 may have changed.
 14. When links are hidden, I'm told of every exposed link, and of no other. That's a test link whose
     two members still have a link between them in training, whatever its relation or direction. A
     link to oneself is exposed if that member has another such link in training.
+15. An owner who loses a link that they own keeps at least their minimum of links that they own,
+    counting a link and its copies as one. A link that stays for that is needed for a minimum.
 
 ## Other rules
 - Names of members and relations are compared byte for byte, and any text is a name, even an empty
@@ -48,7 +51,8 @@ None.
 - A link and its duplicates and mirrors count as one toward the quota of each end that owns it, and
   use none of the quota of an end that doesn't.
 - With a quota, only links that have an owner count toward a minimum. They count at both ends,
-  whoever owns them.
+  whoever owns them. An owner who owns no more than their minimum keeps all of those, but can still
+  lose a link that only its other end owns.
 - With a quota, the forest takes all the side links that it can before any owned link.
 - The owners who fell short include those who never had enough links, and nobody who owns none. They
   come in the order that members first appear in the links, with a link's start before its end.

@@ -161,8 +161,9 @@ validation: cy's tea, ann's jam, bo's ham
   owners, and is hidden only if they all have room.
 - `minimum` is given as for `hide_links`, and holds at both ends of a link, owner or not. But side
   links don't count toward it, so an item with eight tags and one sale keeps that sale unless its
-  minimum is 0. Links that others own do count, so a member with followers can lose their last
-  "follows" link.
+  minimum is 0.
+- A link's owners also keep their minimum of links that they own. So with a minimum of 1, a member
+  keeps their last "follows" link, however many followers they have.
 - Check `shortfalls`, which maps each owner who fell short to how far, in the order that members
   first appear in your links. It includes those who never had enough links. It leaves out anyone who
   owns none of the links passed in, even if an earlier split took their last. As with `hide_links`,
@@ -273,11 +274,13 @@ that you declared.
 - Per owner:
   - No side link is hidden, and nobody owns more of the test links than the quota, counting a link
     and all its copies as one.
+  - An owner who loses a link that they own has at least their minimum of links that they own in
+    `train`, counted in the same way.
   - `shortfalls` has just the owners who got fewer than the quota, each with how many fewer, in the
     order that members first appear.
   - No spare link is on a cycle made of just spare links and side links. Here a training link is
-    spare if it has an owner, all its owners fell short, and both its ends would keep their minimum
-    without it.
+    spare if it has an owner, all its owners fell short and own more than their minimum, and both its
+    ends would keep their minimum without it.
 - The two rules on spare links don't make a shortfall the least possible. Another forest or order
   may do better.
 - When members are hidden:
@@ -300,7 +303,9 @@ target, a quota or a minimum is a `Size`, so passing a negative one panics too.
   often in the forest, and is tried no earlier, than a pair with one.
 - `whole_pairs` is off unless you ask for it, and without it a seed gives the split that it gave
   before there was such an option. That's checked by the model, and by three recorded splits.
-- The report changes no split. Those models take no account of it, and give the same parts and
+- If no owner is an end of a link that only its other end owns, as in a shop, a split per owner is
+  the one that its seed has always given. That's checked by its model, and by three recorded splits.
+- The reports change no split. Those models take no account of them, and give the same parts and
   leave the generator in the same state.
 - `hide_members` picks each member as often as another, however many links they have, and any two
   members together as often as any other two.

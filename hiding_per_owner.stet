@@ -21,7 +21,7 @@ pub data OwnerSplit {
 }
 
 // The owned links in training that neither a quota nor a minimum keeps there. All their owners fell
-// short, and both their ends have more links than their minimum.
+// short and own more links than their minimum, and both their ends have more than their minimum.
 pub spec fn OwnerSplit.spare_links(
   self,
   mirrors: [Mirror],
@@ -30,16 +30,30 @@ pub spec fn OwnerSplit.spare_links(
 ) -> [Link] {
   @train.filter(link => {
     has_owner(link, mirrors, under_test)
-      and (@shortfalls.has(link.from) or not owns(link.from, link, mirrors, under_test))
-      and (@shortfalls.has(link.to) or not owns(link.to, link, mirrors, under_test))
+      and (@could_lose_more(link.from, mirrors, under_test, minimum)
+        or not owns(link.from, link, mirrors, under_test))
+      and (@could_lose_more(link.to, mirrors, under_test, minimum)
+        or not owns(link.to, link, mirrors, under_test))
       and owned_degree_of(link.from, @train, mirrors, under_test) > minimum.for_member(link.from)
       and owned_degree_of(link.to, @train, mirrors, under_test) > minimum.for_member(link.to)
   })
 }
 
+spec fn OwnerSplit.could_lose_more(
+  self,
+  owner: Str,
+  mirrors: [Mirror],
+  under_test: [Text],
+  minimum: Minimum,
+) -> Bool {
+  @shortfalls.has(owner)
+    and number_owned(owner, @train, mirrors, under_test) > minimum.for_member(owner)
+}
+
 // Hides up to `quota` random links of each owner. Duplicates and mirrors go along with a link, and
 // they all count as one. A side link, which nobody owns, stays in training and counts toward no
-// minimum. Members who were connected still are, and both ends of a link keep their minimum.
+// minimum. Members who were connected still are, and both ends of a link keep their minimum. Its
+// owners also keep their minimum of links that they own.
 pub fn hide_links_per_owner(
   links: [Link],
   mirrors: [Mirror],
@@ -143,6 +157,7 @@ pub fn hide_links_per_owner(
   proof parts_are_in_order(links, mirrors, false, network, is_hidden, test, links.size)
   proof originals_have_the_owners(links, mirrors, under_test, network)
   proof training_keeps_minimums(links, mirrors, under_test, network, is_hidden, minimum, minimums)
+  proof owners_keep_their_own(links, mirrors, under_test, network, is_hidden, minimum, minimums)
   proof training_stays_connected(
     links, mirrors, under_test, network, is_hidden, is_protected, sides,
   )
@@ -190,13 +205,15 @@ fn choose_per_owner(
   }
 
   claim keeps_owned_minimums(network, result.0, minimums)
+  claim owners_keep_minimums(network, result.0, minimums)
   claim are_rooms(result.1, network, result.0, quota)
   claim every at in order {
     result.0[at] or is_protected[at] or has_to_stay(at, network, result.0, minimums, result.1)
   }
 
   var is_hidden = List.filled(network.edges.size, false), degrees = network.owned_degrees()
-  var rooms: List<Size> = network.owner_flags().map(is_owner => if is_owner { quota } else { 0 })
+  var owned = network.numbers_owned()
+  var rooms: List<Size> = owned.map(number => if number > 0 { quota } else { 0 })
 
   for step, at in order {
     invariant every later in order[step..] { not is_hidden[later] }
@@ -204,10 +221,16 @@ fn choose_per_owner(
       degree == kept_owned_degree(network, is_hidden, member, is_hidden.size)
     }
 
+    invariant every member, number in owned {
+      number == owned_in_part(network, is_hidden, false, member, is_hidden.size)
+    }
+
+    invariant owners_keep_minimums(network, is_hidden, minimums)
+
     // An owner's room and their hidden links add up to the quota, so it's never passed.
     invariant are_rooms(rooms, network, is_hidden, quota)
 
-    // Degrees and rooms only fall, so a link that was passed over stays so.
+    // All these counts only fall, so a link that was passed over stays so.
     invariant every done in order[..step] {
       is_hidden[done]
         or is_protected[done]
@@ -218,20 +241,30 @@ fn choose_per_owner(
     owners = network.owners[at]
     if owners.is_empty() or is_protected[at] { continue }
     if (owners.from and rooms[edge.from] == 0) or (owners.to and rooms[edge.to] == 0) { continue }
+    if owners.from and owned[edge.from] <= minimums[edge.from] { continue }
+    if owners.to and owned[edge.to] <= minimums[edge.to] { continue }
     if degrees[edge.from] <= minimums[edge.from] or degrees[edge.to] <= minimums[edge.to] {
       continue
     }
 
     proof hiding_lowers_owned_degrees(network, is_hidden, at)
-    proof hiding_uses_quotas(network, is_hidden, at)
+    proof hiding_moves_owned_links(network, is_hidden, at)
     is_hidden[at] = true
     degrees[edge.from] -= 1
     if edge.to == edge.from {
       rooms[edge.from] -= 1
+      owned[edge.from] -= 1
     } else {
       degrees[edge.to] -= 1
-      if owners.from { rooms[edge.from] -= 1 }
-      if owners.to { rooms[edge.to] -= 1 }
+      if owners.from {
+        rooms[edge.from] -= 1
+        owned[edge.from] -= 1
+      }
+
+      if owners.to {
+        rooms[edge.to] -= 1
+        owned[edge.to] -= 1
+      }
     }
   }
 

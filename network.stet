@@ -268,23 +268,32 @@ pub spec fn Network.is_owned_original(self, at: Int, member: Int) -> Bool {
   is_original_at(@edges, at, member) and @owners.get(at) is some(owners) and not owners.is_empty()
 }
 
-// Returns a flag for each member, which is set if they own a link.
-pub fn Network.owner_flags(self) -> List<Bool> {
+// Returns how many originals each member owns.
+pub fn Network.numbers_owned(self) -> List<Int> {
   claim result.size == @members.size
-  claim every member, flag in result { flag == @owns_any(member, @edges.size) }
+  claim every member, number in result { number == @originals_owned_by(member) }
 
-  var is_owner = List.filled(@members.size, false)
+  var numbers = List.filled(@members.size, 0)
   for at, edge in @edges {
-    if @owners[at].from { is_owner[edge.from] = true }
-    if @owners[at].to { is_owner[edge.to] = true }
+    owners = @owners[at]
+    if edge.original != at or owners.is_empty() { continue }
+    if edge.to == edge.from {
+      numbers[edge.from] += 1
+    } else {
+      if owners.from { numbers[edge.from] += 1 }
+      if owners.to { numbers[edge.to] += 1 }
+    }
   }
 
-  is_owner
+  numbers
 }
 
-// Whether a member owns any of the first `size` edges.
-pub spec fn Network.owns_any(self, member: Int, size: Int) -> Bool {
-  any at in 0..size { @is_owned_by(at, member) }
+pub spec fn Network.originals_owned_by(self, member: Int) -> Int {
+  range_list(0, @edges.size).count(at => @is_original_owned_by(at, member))
+}
+
+pub spec fn Network.is_original_owned_by(self, at: Int, member: Int) -> Bool {
+  is_original_at(@edges, at, member) and @is_owned_by(at, member)
 }
 
 pub spec fn Network.is_owned_by(self, at: Int, member: Int) -> Bool {

@@ -187,47 +187,69 @@ proof fn training_keeps_minimums(
   training_has_owned_degrees(links, mirrors, under_test, network, is_hidden)
 }
 
-// How many of the first `size` edges are hidden originals that the member owns.
-spec fn quota_used(network: Network, is_hidden: [Bool], member: Int, size: Int) -> Int {
-  range_list(0, size).count(at => uses_quota(network, at, member) and is_hidden.get(at) == true)
-}
-
-spec fn uses_quota(network: Network, at: Int, member: Int) -> Bool {
-  is_original_at(network.edges, at, member) and network.is_owned_by(at, member)
+// How many of the first `size` edges are originals that the member owns, in the test part or else
+// in training.
+spec fn owned_in_part(
+  network: Network,
+  is_hidden: [Bool],
+  is_test: Bool,
+  member: Int,
+  size: Int,
+) -> Int {
+  range_list(0, size)
+    .count(at => network.is_original_owned_by(at, member) and is_hidden.get(at) == is_test)
 }
 
 // Whether each owner's room is what's left of their quota, and the other members have none.
 spec fn are_rooms(rooms: [Size], network: Network, is_hidden: [Bool], quota: Int) -> Bool {
   every member, room in rooms {
-    room + quota_used(network, is_hidden, member, is_hidden.size)
-      == if network.owns_any(member, network.edges.size) { quota } else { 0 }
+    room + owned_in_part(network, is_hidden, true, member, is_hidden.size)
+      == if network.originals_owned_by(member) > 0 { quota } else { 0 }
   }
 }
 
-proof fn hiding_uses_one(network: Network, is_hidden: [Bool], at: Int, member: Int, size: Int) {
-  require 0 <= at < is_hidden.size, not is_hidden[at]
-  claim quota_used(network, is_hidden.with_item_at(at, true), member, size)
-    == quota_used(network, is_hidden, member, size)
-      + Int(at < size and uses_quota(network, at, member))
+// Whether everyone who has lost a link that they own still owns their minimum.
+spec fn owners_keep_minimums(network: Network, is_hidden: [Bool], minimums: [Size]) -> Bool {
+  every member, minimum in minimums {
+    if owned_in_part(network, is_hidden, true, member, is_hidden.size) > 0 {
+      owned_in_part(network, is_hidden, false, member, is_hidden.size) >= minimum
+    }
+  }
 }
 
-proof fn hiding_uses_quotas(network: Network, is_hidden: [Bool], at: Int) {
+proof fn hiding_moves_one(network: Network, is_hidden: [Bool], at: Int, member: Int, size: Int) {
   require 0 <= at < is_hidden.size, not is_hidden[at]
+
+  spec more = is_hidden.with_item_at(at, true)
+  spec moved = Int(at < size and network.is_original_owned_by(at, member))
+  claim owned_in_part(network, more, true, member, size)
+    == owned_in_part(network, is_hidden, true, member, size) + moved
+  claim owned_in_part(network, more, false, member, size)
+    == owned_in_part(network, is_hidden, false, member, size) - moved
+}
+
+proof fn hiding_moves_owned_links(network: Network, is_hidden: [Bool], at: Int) {
+  require 0 <= at < is_hidden.size, not is_hidden[at]
+
+  spec more = is_hidden.with_item_at(at, true)
   claim every member in 0..network.members.size {
-    quota_used(network, is_hidden.with_item_at(at, true), member, is_hidden.size)
-      == quota_used(network, is_hidden, member, is_hidden.size)
-        + Int(uses_quota(network, at, member))
+    moved = Int(network.is_original_owned_by(at, member))
+    owned_in_part(network, more, true, member, is_hidden.size)
+        == owned_in_part(network, is_hidden, true, member, is_hidden.size) + moved
+      and owned_in_part(network, more, false, member, is_hidden.size)
+        == owned_in_part(network, is_hidden, false, member, is_hidden.size) - moved
   } by {
-    hiding_uses_one(network, is_hidden, at, member, is_hidden.size)
+    hiding_moves_one(network, is_hidden, at, member, is_hidden.size)
   }
 }
 
-proof fn prefix_has_quota_used(
+proof fn prefix_has_number_owned(
   links: [Link],
   mirrors: [Mirror],
   under_test: [Text],
   network: Network,
   is_hidden: [Bool],
+  is_test: Bool,
   member: Int,
   size: Int,
 ) {
@@ -235,23 +257,23 @@ proof fn prefix_has_quota_used(
   require is_hidden.size == links.size, 0 <= member < network.members.size, 0 <= size <= links.size
   claim number_owned(
     network.members[member],
-    part_of(links, network.edges, is_hidden, true, size),
+    part_of(links, network.edges, is_hidden, is_test, size),
     mirrors,
     under_test,
-  ) == quota_used(network, is_hidden, member, size)
+  ) == owned_in_part(network, is_hidden, is_test, member, size)
   decreases size
 
   if size == 0 { return }
   at = size - 1
   edge = network.edges[at]
   name = network.members[member]
-  earlier = part_of(links, network.edges, is_hidden, true, at)
+  earlier = part_of(links, network.edges, is_hidden, is_test, at)
     .filter(link => owns(name, link, mirrors, under_test))
-  now = part_of(links, network.edges, is_hidden, true, size)
+  now = part_of(links, network.edges, is_hidden, is_test, size)
     .filter(link => owns(name, link, mirrors, under_test))
-  prefix_has_quota_used(links, mirrors, under_test, network, is_hidden, member, at)
+  prefix_has_number_owned(links, mirrors, under_test, network, is_hidden, is_test, member, at)
   prove owns(name, links[at], mirrors, under_test) == network.is_owned_by(at, member)
-  if is_gone(edge, is_hidden) and owns(name, links[at], mirrors, under_test) {
+  if is_gone(edge, is_hidden) == is_test and owns(name, links[at], mirrors, under_test) {
     prove now == earlier + [links[at]]
     original_has_the_owners(links, mirrors, under_test, network, at)
     prove if edge.original != at {
@@ -261,6 +283,61 @@ proof fn prefix_has_quota_used(
     prove (edge.original != at) == any other in earlier { are_copies(links[at], other, mirrors) }
   } else {
     prove now == earlier
+  }
+}
+
+proof fn owners_keep_their_own(
+  links: [Link],
+  mirrors: [Mirror],
+  under_test: [Text],
+  network: Network,
+  is_hidden: [Bool],
+  minimum: Minimum,
+  minimums: [Size],
+) {
+  require describes(network, links, mirrors, under_test), is_hidden.size == links.size
+  require minimums.size == network.members.size, owners_keep_minimums(network, is_hidden, minimums)
+  require every member, name in network.members { minimums[member] == minimum.for_member(name) }
+
+  spec train = part_of(links, network.edges, is_hidden, false, links.size)
+  spec test = part_of(links, network.edges, is_hidden, true, links.size)
+  claim every name: Text {
+    if test.any(link => owns(name, link, mirrors, under_test)) {
+      number_owned(name, train, mirrors, under_test) >= minimum.for_member(name)
+        and (minimum.for_member(name) == 0
+          or train.any(link => owns(name, link, mirrors, under_test)))
+    }
+  } by {
+    owning_is_counted(name, train, mirrors, under_test)
+    owning_is_counted(name, test, mirrors, under_test)
+    if network.members.find(name) is some(member) {
+      size = links.size
+      prefix_has_number_owned(links, mirrors, under_test, network, is_hidden, true, member, size)
+      prefix_has_number_owned(links, mirrors, under_test, network, is_hidden, false, member, size)
+    }
+  }
+}
+
+// Whoever owns a link owns its original.
+proof fn owners_own_originals(
+  links: [Link],
+  mirrors: [Mirror],
+  under_test: [Text],
+  network: Network,
+  member: Int,
+) {
+  require describes(network, links, mirrors, under_test), 0 <= member < network.members.size
+
+  spec name = network.members[member]
+  claim links.any(link => owns(name, link, mirrors, under_test))
+    == (network.originals_owned_by(member) > 0)
+
+  prove every at, link in links {
+    if owns(name, link, mirrors, under_test) {
+      network.is_original_owned_by(network.edges[at].original, member)
+    }
+  } by {
+    original_has_the_owners(links, mirrors, under_test, network, at)
   }
 }
 
@@ -319,16 +396,18 @@ proof fn shortfalls_are_exact(
     is_reported_exactly(name, shortfalls, links, test, mirrors, under_test, quota)
   } by {
     if network.members.find(name) is some(member) {
-      prefix_has_quota_used(links, mirrors, under_test, network, is_hidden, member, links.size)
-      prove links.any(link => owns(name, link, mirrors, under_test))
-        == network.owns_any(member, links.size)
+      prefix_has_number_owned(
+        links, mirrors, under_test, network, is_hidden, true, member, links.size,
+      )
+      owners_own_originals(links, mirrors, under_test, network, member)
     } else {
       prove test.filter(link => owns(name, link, mirrors, under_test)).size == 0
     }
   }
 }
 
-// Whether an original has no owner, an owner with no room, or an end with no link to spare.
+// Whether an original has no owner, an owner with no room or none of their own links to spare, or
+// an end with no link to spare.
 spec fn has_to_stay(
   at: Int,
   network: Network,
@@ -341,6 +420,12 @@ spec fn has_to_stay(
   owners.is_empty()
     or (owners.from and rooms.get(edge.from) == 0)
     or (owners.to and rooms.get(edge.to) == 0)
+    or (owners.from
+      and minimums.get(edge.from) is some(minimum)
+      and owned_in_part(network, is_hidden, false, edge.from, is_hidden.size) <= minimum)
+    or (owners.to
+      and minimums.get(edge.to) is some(minimum)
+      and owned_in_part(network, is_hidden, false, edge.to, is_hidden.size) <= minimum)
     or (minimums.get(edge.from) is some(minimum)
       and kept_owned_degree(network, is_hidden, edge.from, is_hidden.size) <= minimum)
     or (minimums.get(edge.to) is some(minimum)
@@ -375,17 +460,28 @@ proof fn spare_owned_links_are_protected(
   claim are_protected(spare, links, network.edges, is_protected)
 
   training_has_owned_degrees(links, mirrors, under_test, network, is_hidden)
+  prove every member, name in network.members {
+    number_owned(name, split.train, mirrors, under_test)
+      == owned_in_part(network, is_hidden, false, member, links.size)
+  } by {
+    prefix_has_number_owned(
+      links, mirrors, under_test, network, is_hidden, false, member, links.size,
+    )
+  }
+
   prove every at, edge in network.edges {
     if not is_gone(edge, is_hidden) and spare.has(links[at]) { is_protected[edge.original] }
   } by {
     original_has_the_owners(links, mirrors, under_test, network, at)
     first = links[edge.original]
     prove if network.owners[edge.original].from {
-      owns(first.from, first, mirrors, under_test) and split.shortfalls.has(first.from)
+      owns(first.from, first, mirrors, under_test)
+        and split.could_lose_more(first.from, mirrors, under_test, minimum)
     }
 
     prove if network.owners[edge.original].to {
-      owns(first.to, first, mirrors, under_test) and split.shortfalls.has(first.to)
+      owns(first.to, first, mirrors, under_test)
+        and split.could_lose_more(first.to, mirrors, under_test, minimum)
     }
 
     prove not has_to_stay(edge.original, network, is_hidden, minimums, rooms)

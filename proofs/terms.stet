@@ -33,6 +33,27 @@ pub proof fn copies_count_once(member: Str, links: [Link], mirrors: [Mirror]) {
   if links.size > 1 { copies_count_once(member, links[..links.size - 1], mirrors) }
 }
 
+// Counting copies as one never takes an owner down to none.
+pub proof fn owning_is_counted(member: Str, links: [Link], mirrors: [Mirror], under_test: [Text]) {
+  claim links.any(link => owns(member, link, mirrors, under_test))
+    == (number_owned(member, links, mirrors, under_test) > 0)
+
+  own_links_are_counted(
+    member,
+    links.filter(link => owns(member, link, mirrors, under_test)),
+    mirrors,
+  )
+}
+
+proof fn own_links_are_counted(member: Str, links: [Link], mirrors: [Mirror]) {
+  require every link in links { touches(link, member) }
+  claim (degree_of(member, links, mirrors) > 0) == (links.size > 0)
+
+  if links.size > 0 {
+    own_links_are_counted(member, links[..links.size - 1], mirrors)
+  }
+}
+
 // So a split that leaves a whole triangle of spare links in training breaks its claims.
 pub proof fn a_triangle_is_no_forest(a: Link, b: Link, c: Link, links: [Link], mirrors: [Mirror]) {
   require links.has(a), links.has(b), links.has(c)

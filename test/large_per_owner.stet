@@ -9,11 +9,14 @@ fn timed_split(
   mirrors: [Mirror],
   under_test: [Text],
   quota: Size,
+  minimum: Size = 0,
 ) -> OwnerSplit {
   var rng = random.new(1)
   start = Clock.monotonic()
-  split =
-    holdout.hide_links_per_owner(links, mirrors, under_test, quota, edit rng, Minimum { links: 0 })
+  split = holdout.hide_links_per_owner(links, mirrors, under_test, quota, edit rng, Minimum {
+    links: minimum,
+  })
+
   Console.print("{label}: hid {split.test.size} of {links.size} in {Clock.monotonic() - start}")
   if split.train.size + split.test.size != links.size { panic("links were lost") }
   split
@@ -51,9 +54,24 @@ fn split_pairs(size: Size) {
   }
 }
 
+// Everyone follows the next two members round a ring, and side links hold them all together.
+fn split_followers(size: Size) {
+  members = size / 3
+  follows = List.filled_by(2 * members, n => {
+    Link("member {n / 2}", "follows", "member {(n / 2 + 1 + n % 2) % members}")
+  })
+
+  homes = List.filled_by(members, n => Link("member {n}", "from", "york"))
+  split = timed_split("followers", follows + homes, [], ["follows"], 2, 1)
+  if split.test.map(link => link.from) != List.filled_by(members, n => "member {n}") {
+    panic("each member keeps one of their two follows")
+  }
+}
+
 fn main() {
   size = (Env.args().first()?.to_int() else 1_000_000)
   split_a_shop(size)
   split_one_owner(size)
   split_pairs(size)
+  split_followers(size)
 }
