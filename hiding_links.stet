@@ -27,6 +27,10 @@ pub data LinkSplit {
   // The test links whose two members still have a link between them in training, whatever its
   // relation or direction. They're in the order of `test`, duplicates included.
   exposed: List<Link> = [],
+
+  // The names that have their own minimum and are at neither end of any link, in the order given.
+  // If one is a misspelling, the member who was meant had the usual minimum.
+  unmatched_members: List<Text> = [],
 }
 
 // The links in training that neither the target nor a minimum keeps there. Each would fit in the

@@ -18,6 +18,10 @@ pub data OwnerSplit {
   // The test links whose two members still have a link between them in training, whatever its
   // relation or direction. They're in the order of `test`, duplicates included.
   exposed: List<Link> = [],
+
+  // The names that have their own minimum and are at neither end of any link, in the order given.
+  // If one is a misspelling, the member who was meant had the usual minimum.
+  unmatched_members: List<Text> = [],
 }
 
 // The owned links in training that neither a quota nor a minimum keeps there. All their owners fell

@@ -1,0 +1,38 @@
+import holdout { Link, Minimum }
+import random
+
+fn network() -> List<Link> {
+  [
+    Link("ann", "knows", "bo"),
+    Link("bo", "knows", "cy"),
+    Link("cy", "knows", "ann"),
+    Link("cy", "from", "york"),
+  ]
+}
+
+// A relation, a member who only has a side link, a near miss, an empty name and a member.
+fn minimums() -> Minimum {
+  Minimum { by_member: Map.of_pairs([("knows", 0), ("york", 1), ("Ann", 2), ("", 5), ("bo", 1)]) }
+}
+
+test "a minimum for a name that's in no link is accepted, and reported" (seed: Int) {
+  var rng = random.new(seed)
+  target = each(1, 0)
+  split = holdout.hide_links(network(), [], target, edit rng, minimums(), each(false, true))
+  expect split.test.size == target and split.test.all(link => link.relation == "knows")
+  expect split.unmatched_members == ["knows", "Ann", ""]
+}
+
+test "a split per owner reports the same names" (seed: Int) {
+  var rng = random.new(seed)
+  split = holdout.hide_links_per_owner(network(), [], ["knows"], 1, edit rng, minimums())
+  expect split.unmatched_members == ["knows", "Ann", ""]
+}
+
+test "with no links, every name is reported in the order given" (seed: Int) {
+  var rng = random.new(seed)
+  names: List<Text> = ["knows", "york", "Ann", "", "bo"]
+  expect holdout.hide_links([], [], 1, edit rng, minimums()).unmatched_members == names
+  expect holdout.hide_links_per_owner([], [], ["knows"], 1, edit rng, minimums()).unmatched_members
+    == names
+}
