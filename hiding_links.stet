@@ -14,6 +14,11 @@ pub fn Minimum.for_member(self, member: Str) -> Size {
   @by_member.get(member) else @links
 }
 
+// The names that have their own minimum and are in none of the links, in the order given.
+pub spec fn Minimum.unmatched_in(self, links: [Link]) -> [Text] {
+  @by_member.keys().filter(name => not appears_in(links, name))
+}
+
 // Both parts have their links in the order that they were given in.
 pub data LinkSplit {
   train: List<Link>,
@@ -122,6 +127,16 @@ pub fn hide_links(
         and not (seen.from == hidden.to and seen.to == hidden.from)
     }
   }
+
+  claim result.unmatched_members == minimum.unmatched_in(links)
+
+  // No minimum is ignored without a word, and there are no false alarms or repeats.
+  claim every name: Text {
+    result.unmatched_members.has(name)
+      == (minimum.by_member.has(name) and links.all(link => link.from != name and link.to != name))
+  }
+
+  claim result.unmatched_members.all_distinct(name => name)
 
   var network = Network(links, mirrors)
 

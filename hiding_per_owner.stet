@@ -147,6 +147,16 @@ pub fn hide_links_per_owner(
     }
   }
 
+  claim result.unmatched_members == minimum.unmatched_in(links)
+
+  // No minimum is ignored without a word, and there are no false alarms or repeats.
+  claim every name: Text {
+    result.unmatched_members.has(name)
+      == (minimum.by_member.has(name) and links.all(link => link.from != name and link.to != name))
+  }
+
+  claim result.unmatched_members.all_distinct(name => name)
+
   network = Network(links, mirrors, under_test)
   sides = network.side_edges()
   is_protected = random_forest(network, sides, edit rng)

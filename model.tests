@@ -33,6 +33,16 @@ pub fn unmatched_relations(
   names
 }
 
+// Each of the names that's at neither end of any link, in the order first given.
+pub fn unmatched_members(links: [Link], names: [Text]) -> List<Text> {
+  var unmatched = List<Text>()
+  for name in names {
+    if not members_of(links).has(name) { _ = unmatched.push_unique(name) }
+  }
+
+  unmatched
+}
+
 // Every way to write what a link says: the link, its mirrors, their mirrors and so on.
 pub fn spellings(link: Link, mirrors: [Mirror]) -> List<Link> {
   var found: List<Link> = [link], next = 0

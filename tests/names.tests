@@ -80,6 +80,13 @@ test "a minimum applies only to the member that it names exactly" {
   expect split == LinkSplit { train: [links[0]], test: [links[1]], shortfall: 1 }
 }
 
+test "a minimum is reported unless a link has exactly that member" {
+  (one, other) = each_lookalike()
+  minimum = Minimum { by_member: Map.of_pairs([(one, 1), (other, 1)]) }
+  link = each(Link(one, other, "bo"), Link("bo", other, one))
+  expect split_of([link], [], minimum).unmatched_members == [other]
+}
+
 test "hiding a member by name leaves one whose name looks alike" {
   (one, other) = each_lookalike()
   links = [Link(one, "knows", other), Link(one, "knows", one)]

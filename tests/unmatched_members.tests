@@ -1,5 +1,6 @@
 import holdout { Link, Minimum }
 import random
+import ../model
 
 fn network() -> List<Link> {
   [
@@ -35,4 +36,21 @@ test "with no links, every name is reported in the order given" (seed: Int) {
   expect holdout.hide_links([], [], 1, edit rng, minimums()).unmatched_members == names
   expect holdout.hide_links_per_owner([], [], ["knows"], 1, edit rng, minimums()).unmatched_members
     == names
+}
+
+test "only the links and the names decide the report" (
+  drawn: List<model.DrawnLink>,
+  given: List<(model.Person, u8)>,
+  target: u8,
+  seed: Int,
+) {
+  // Short lists are tried too, since a long one has everyone and leaves nothing to report.
+  links = model.links_from(drawn.first_items(each(1, 3, drawn.size)))
+  by_member = Map.of(given, ((person, size)) => ("{person.name}", Size(size % 3)))
+  minimum = Minimum { links: 0, by_member }
+  expected = model.unmatched_members(links, given.map(((person, _)) => "{person.name}"))
+  var rng = random.new(seed)
+  split = holdout.hide_links(links, [], target, edit rng, minimum, each(false, true))
+  per_owner = holdout.hide_links_per_owner(links, [], ["knows"], target, edit rng, minimum)
+  expect split.unmatched_members == expected and per_owner.unmatched_members == expected
 }
