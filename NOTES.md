@@ -32,6 +32,8 @@ None.
     link to oneself is exposed if that member has another such link in training.
 15. An owner who loses a link that they own keeps at least their minimum of links that they own,
     counting a link and its copies as one. A link that stays for that is needed for a minimum.
+16. When links are hidden, I'm told of every name that has its own minimum and is at neither end of
+    any link, and of no other.
 
 ## Other rules
 - Names of members and relations are compared byte for byte, and any text is a name, even an empty
@@ -68,7 +70,8 @@ None.
   hidden, however many links it has.
 - A link from a member to themselves is never in the forest, and has both ends new if they're
   hidden. A member with no other kind of link can vanish from training if their minimum is 0.
-- A member exists only through their links. A minimum for a name that no link has is accepted.
+- A member exists only through their links. A minimum for a name that no link has is accepted, and
+  reported even if it's 0. A name that's given twice is reported once, where it first came.
 - Each member is equally likely to be hidden. Links aren't: a bridge never is, a link in a dense
   part of the network is less often protected, and one with many copies fits the target less often.
 - The forest comes from a random order of the links, so not every forest is equally likely.

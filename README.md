@@ -48,7 +48,7 @@ recommender.
 
 ## Hiding links
 `hide_links(links, mirrors, target, edit rng, minimum, whole_pairs)` returns `train`, `test`,
-`shortfall`, `exposed` and `unmatched_relations`.
+`shortfall`, `exposed`, `unmatched_relations` and `unmatched_members`.
 - `Mirror("parent of", "child of")` says that "a parent of b" and "b child of a" are one fact.
   Declare `Mirror.symmetric` for a relation without a direction, or its reverse can stay in
   training. You can declare up to `max_mirrors`, which is 2^30.
@@ -66,6 +66,9 @@ recommender.
   would fill much of the target is hidden less often than others, and never if they'd pass it.
 - `minimum` is how many links each member keeps, not counting duplicates and mirrors. It's 1 unless
   you pass one, such as `holdout.Minimum { links: 2, by_member: Map.of_pairs([("ann", 5)]) }`.
+- If you name members there, check `unmatched_members`, since a minimum for "Ann" does nothing for
+  "ann". It lists each of those names that's at neither end of any link passed in, once, in the order
+  that you gave them. Such a name isn't refused.
 - Check `shortfall`. It doesn't mean that no split could reach the target. The forest is chosen
   first, without regard to minimums or copies, and the other links are tried once each. With a
   minimum above 1, the forest can hold many links that could have gone, and on a large network other
@@ -114,8 +117,8 @@ short by 1
 
 ## Hiding a few links of each member
 `hide_links_per_owner(links, mirrors, under_test, quota, edit rng, minimum)` returns `train`,
-`test`, `shortfalls`, `exposed` and `unmatched_relations`. This hides one purchase of each user, and
-then another from that training part for validation:
+`test`, `shortfalls`, `exposed`, `unmatched_relations` and `unmatched_members`. This hides one
+purchase of each user, and then another from that training part for validation:
 
 ```stet
 import graphs/holdout { Link }
@@ -170,8 +173,8 @@ validation: cy's tea, ann's jam, bo's ham
   another forest or order might have done better.
 - Check `unmatched_relations`. After the mirrors' names, it lists the relations under test that no
   link has. A misspelled one has no owners, so `shortfalls` won't show it.
-- Check `exposed`, as for `hide_links`. Side links stay in training, so a hidden purchase's view
-  always does.
+- Check `unmatched_members` and `exposed`, as for `hide_links`. Side links stay in training, so a
+  hidden purchase's view always does.
 
 ### Without exposed links
 Split only the purchases, and then add to training the other links whose two members have no test
@@ -264,6 +267,8 @@ that you declared.
     its relation, and no other. Each comes once, where it's first given: the mirrors come first,
     each with its relation before its inverse. So the seed, the target, the quota and the minimum
     make no difference to it.
+  - `unmatched_members` has every name in the minimum's `by_member` that's at neither end of any
+    link, and no other. Each comes once, in that Map's order.
 - With a target:
   - The size of `test` and the shortfall add up to the target, which is never passed.
   - With `whole_pairs`, no two members have a link between them in `test` and another in `train`,

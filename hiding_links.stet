@@ -19,6 +19,13 @@ pub spec fn Minimum.unmatched_in(self, links: [Link]) -> [Text] {
   @by_member.keys().filter(name => not appears_in(links, name))
 }
 
+fn Minimum.unmatched_among(self, members: [Text]) -> List<Text> {
+  claim result == @by_member.keys().filter(name => not members.has(name))
+
+  matched = Set.of(members.filter(member => @by_member.has(member)))
+  @by_member.keys().filter(name => not matched.has(name))
+}
+
 // Both parts have their links in the order that they were given in.
 pub data LinkSplit {
   train: List<Link>,
@@ -159,9 +166,11 @@ pub fn hide_links(
   shortfall = target - test.size
   prove shortfall >= 0  // So the claim about the shortfall doesn't rest on a guard.
   exposed = if whole_pairs { List<Link>() } else { exposed_links(links, network, is_hidden) }
+  unmatched_members = minimum.unmatched_among(network.members)
+  proof unmatched_members_are_exact(links, network, minimum, unmatched_members)
   spec whole_network = network  // The report is about to be moved out of it.
   unmatched_relations = network.unmatched_relations
-  split = LinkSplit { train, test, shortfall, unmatched_relations, exposed }
+  split = LinkSplit { train, test, shortfall, unmatched_relations, exposed, unmatched_members }
   proof spare_links_are_protected(
     split, links, mirrors, minimum, whole_pairs, whole_network, is_counted, is_hidden, is_protected,
     minimums, target,

@@ -181,9 +181,11 @@ pub fn hide_links_per_owner(
     links, mirrors, under_test, network, is_hidden, rooms, quota, shortfalls,
   )
   exposed = exposed_links(links, network, is_hidden)
+  unmatched_members = minimum.unmatched_among(network.members)
+  proof unmatched_members_are_exact(links, network, minimum, unmatched_members)
   spec whole_network = network  // The report is about to be moved out of it.
   unmatched_relations = network.unmatched_relations
-  split = OwnerSplit { train, test, shortfalls, unmatched_relations, exposed }
+  split = OwnerSplit { train, test, shortfalls, unmatched_relations, exposed, unmatched_members }
   proof spare_owned_links_are_protected(
     split, links, mirrors, under_test, minimum, whole_network, is_hidden, is_protected, minimums,
     rooms,

@@ -6,6 +6,7 @@
 //     if split.shortfall > 0 { Log.line("{split.shortfall} links couldn't be hidden") }
 //     if split.exposed.size > 0 { Log.line("training may give {split.exposed.size} links away") }
 //     for name in split.unmatched_relations { Log.line("no link has the relation {name}") }
+//     for name in split.unmatched_members { Log.line("no link has the member {name}") }
 //
 // Pass `whole_pairs: true` as well if one link between two members would give another away.
 
@@ -23,8 +24,8 @@ import ./network { Edge, Network, counted_in_group, is_counted_at, is_original_a
 import ./terms {
   appears_in, are_copies, are_in_one_pair, go_together, outside_pair, is_forest_of_pairs,
   connected_members_appear, copies_share_owners, crosses_alone, degree_of, exposed_in, has_owner,
-  is_cut_off, is_forest, is_forest_beside, members_in, new_ends, number_owned, owned_degree_of,
-  owning_is_counted, owns, touches, unmatched_in,
+  is_cut_off, is_forest, is_forest_beside, members_are_those_who_appear, members_in, new_ends,
+  number_owned, owned_degree_of, owning_is_counted, owns, touches, unmatched_in,
 }
 
 pub type Link = declared.Link

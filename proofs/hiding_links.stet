@@ -423,3 +423,17 @@ proof fn protected_links_are_a_forest(
     are_protected(part, links, network.edges, is_protected)
   claim if whole_pairs { is_forest_of_pairs(part) } else { is_forest(part, mirrors) }
 }
+
+proof fn unmatched_members_are_exact(
+  links: [Link],
+  network: Network,
+  minimum: Minimum,
+  unmatched: [Text],
+) {
+  require network.is_numbering_of(links), network.members == members_in(links)
+  require unmatched == minimum.by_member.keys().filter(name => not network.members.has(name))
+  claim unmatched == minimum.unmatched_in(links)
+  claim unmatched.all_distinct(name => name)
+
+  members_are_those_who_appear(links)
+}

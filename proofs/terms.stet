@@ -62,6 +62,12 @@ pub proof fn a_triangle_is_no_forest(a: Link, b: Link, c: Link, links: [Link], m
   claim not is_forest(links, mirrors) and not is_forest_of_pairs(links)
 }
 
+pub proof fn members_are_those_who_appear(links: [Link]) {
+  claim every name: Text { members_in(links).has(name) == appears_in(links, name) }
+
+  if links.size > 0 { members_are_those_who_appear(links[..links.size - 1]) }
+}
+
 // A member whom training never sees would be a group that's cut off there.
 pub proof fn connected_members_appear(links: [Link], train: [Link]) {
   require every group: SpecSet<Text> { is_cut_off(group, train) == is_cut_off(group, links) }

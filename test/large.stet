@@ -41,6 +41,15 @@ fn main() {
     panic("naming the newcomers gave another split")
   }
 
+  // Only the first tenth of these names are members.
+  by_member = Map.of(List.filled_by(size, n => n), n => ("member {n}", Size(2)))
+  start = Clock.monotonic()
+  strict = holdout.hide_links(links, mirrors, size / 10, edit rng, Minimum { by_member })
+  Console.print("kept {by_member.size} minimums in {Clock.monotonic() - start}")
+  if strict.unmatched_members != by_member.keys()[members..] {
+    panic("the wrong names are unmatched")
+  }
+
   // Each mirror swaps the ends, so the even relations say one thing and the odd ones another.
   chain = List.filled_by(size, n => Mirror("r{n}", "r{n + 1}"))
   parallel = List.filled_by(size, n => Link("ann", "r{n}", "bo"))
