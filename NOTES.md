@@ -34,6 +34,8 @@ None.
     counting a link and its copies as one. A link that stays for that is needed for a minimum.
 16. When links are hidden, I'm told of every name that has its own minimum and is at neither end of
     any link, and of no other.
+17. A program that adds the package can claim that a split of whole pairs leaves no link between a
+    test link's members in training, and still be proved and released.
 
 ## Other rules
 - Names of members and relations are compared byte for byte, and any text is a name, even an empty

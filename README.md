@@ -321,3 +321,7 @@ target, a quota or a minimum is a `Size`, so passing a negative one panics too.
   owns every link, and 10,000 relations are under test, and one of whole pairs in which all the
   links are in three pairs.
 - Adding the package warns of no unproved guard, and the examples above print what they show.
+- A program that adds the package can prove its own claims from the proved rules, and be released.
+  To rely on a rule, claim it on your own function that makes the split, as the programs in
+  test/callers/ do. They cover all four splits, but not the rules about copies, owners, minimums or
+  spare links, since a caller can't name the words of terms.stet.

@@ -14,22 +14,18 @@ spec fn has_whole_trees(group: SpecSet<Text>, members: [Text], trees: graph.Unio
   }
 }
 
-// The names of the members who are in one tree with `member`.
-spec fn tree_of(member: Int, members: [Text], trees: graph.UnionFind) -> SpecSet<Text> {
-  claim every name: Text {
-    if result.has(name) { members.has(name) }
+// The names of the members who are in one tree with `member`. This takes the Network and not a list
+// of names, since a proof's own texts can be longer than a SpecSet's keys may be.
+spec fn tree_of(member: Int, network: Network, trees: graph.UnionFind) -> SpecSet<Text> {
+  claim every at, name in network.members {
+    result.has(name) == (trees.smallest_in_set(at) == trees.smallest_in_set(member))
   }
 
-  claim if members.all_distinct(name => name) {
-    every at, name in members {
-      result.has(name) == (trees.smallest_in_set(at) == trees.smallest_in_set(member))
+  SpecSet.of(network.members).filter(name => {
+    any at, other in network.members {
+      other == name and trees.smallest_in_set(at) == trees.smallest_in_set(member)
     }
-  }
-
-  last = members.last() else return SpecSet<Text>()
-  earlier = tree_of(member, members[..members.size - 1], trees)
-  is_in_tree = trees.smallest_in_set(members.size - 1) == trees.smallest_in_set(member)
-  if is_in_tree { earlier.with_key(last) } else { earlier }
+  })
 }
 
 // Moves the members of `tree` across, into `side` or out of it.
@@ -61,7 +57,7 @@ proof fn joining_trees_makes_no_cycle(
   claim has_no_cycle(flags.with_item_at(new, true), kept, network)
 
   more = flags.with_item_at(new, true)
-  tree = tree_of(network.edges[new].from, network.members, trees)
+  tree = tree_of(network.edges[new].from, network, trees)
   prove is_only_exit(new, more, kept, network, tree)  // The older edges each stay inside a tree.
   prove every at, flag in flags {
     every side: SpecSet<Text> {
