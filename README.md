@@ -5,7 +5,13 @@ random spanning forest, and hides each link along with its duplicates and mirror
 all the links between two members together, a few links of each member, to score a recommender user
 by user, or whole members, to test predictions about newcomers.
 
-Add it to your program with `stet add PATH/TO/THIS/FOLDER graphs/holdout`, and then:
+A link is a member, a relation and a member, such as `Link("ann", "bought", "tea")`. **One name is
+one member, at either end of any link.** So if your users and your items are both numbered from 0,
+user 7 and item 7 are taken as the same member. A split can then leave an item with no sale, and
+nothing is reported. Keep the kinds apart by giving each a prefix, as in
+`Link("u{user}", "bought", "i{item}")`, and use those names for minimums and newcomers too.
+
+Add the package to your program with `stet add PATH/TO/THIS/FOLDER graphs/holdout`, and then:
 
 ```stet
 import graphs/holdout { Link, Mirror }

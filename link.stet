@@ -1,6 +1,7 @@
 // What callers describe their network with. Names are compared byte for byte.
 
-// A link from one member to another, such as "ann follows bo".
+// A link from one member to another, such as "ann follows bo". One name is one member, so give
+// users and items that are numbered alike a prefix each, as in "u7" and "i7".
 pub data Link { from: Text, relation: Text, to: Text }
 
 pub fn Link.new(take from: Text, take relation: Text, take to: Text) -> Link {

@@ -44,6 +44,15 @@ test "members whose names look alike each stay connected" {
   expect split_of(links + [Link(other, "knows", one)], []).test.size == 1
 }
 
+test "a user and an item with one name are one member, unless each has a prefix" {
+  sales = [(0, 1), (1, 2), (2, 0)]
+  alike = sales.map(((user, item)) => Link("{user}", "bought", "{item}"))
+  expect split_of(alike, []).test.size == 1  // They make a ring, so an item loses its only sale.
+
+  apart = sales.map(((user, item)) => Link("u{user}", "bought", "i{item}"))
+  expect split_of(apart, []).train == apart
+}
+
 test "relations whose names look alike aren't duplicates" {
   (one, other) = each_lookalike()
   links: List<Link> = [Link("bo", one, "cy"), Link("bo", other, "cy")]
