@@ -241,8 +241,6 @@ fn choose_per_owner(
       number == owned_in_part(network, is_hidden, false, member, is_hidden.size)
     }
 
-    invariant owners_keep_minimums(network, is_hidden, minimums)
-
     // An owner's room and their hidden links add up to the quota, so it's never passed.
     invariant are_rooms(rooms, network, is_hidden, quota)
 

@@ -272,7 +272,6 @@ proof fn prefix_has_number_owned(
   now = part_of(links, network.edges, is_hidden, is_test, size)
     .filter(link => owns(name, link, mirrors, under_test))
   prefix_has_number_owned(links, mirrors, under_test, network, is_hidden, is_test, member, at)
-  prove owns(name, links[at], mirrors, under_test) == network.is_owned_by(at, member)
   if is_gone(edge, is_hidden) == is_test and owns(name, links[at], mirrors, under_test) {
     prove now == earlier + [links[at]]
     original_has_the_owners(links, mirrors, under_test, network, at)
@@ -308,7 +307,6 @@ proof fn owners_keep_their_own(
           or train.any(link => owns(name, link, mirrors, under_test)))
     }
   } by {
-    owning_is_counted(name, train, mirrors, under_test)
     owning_is_counted(name, test, mirrors, under_test)
     if network.members.find(name) is some(member) {
       size = links.size

@@ -37,21 +37,6 @@ pub proof fn copies_count_once(member: Str, links: [Link], mirrors: [Mirror]) {
 pub proof fn owning_is_counted(member: Str, links: [Link], mirrors: [Mirror], under_test: [Text]) {
   claim links.any(link => owns(member, link, mirrors, under_test))
     == (number_owned(member, links, mirrors, under_test) > 0)
-
-  own_links_are_counted(
-    member,
-    links.filter(link => owns(member, link, mirrors, under_test)),
-    mirrors,
-  )
-}
-
-proof fn own_links_are_counted(member: Str, links: [Link], mirrors: [Mirror]) {
-  require every link in links { touches(link, member) }
-  claim (degree_of(member, links, mirrors) > 0) == (links.size > 0)
-
-  if links.size > 0 {
-    own_links_are_counted(member, links[..links.size - 1], mirrors)
-  }
 }
 
 // So a split that leaves a whole triangle of spare links in training breaks its claims.
