@@ -329,5 +329,5 @@ target, a quota or a minimum is a `Size`, so passing a negative one panics too.
 - Adding the package warns of no unproved guard, and the examples above print what they show.
 - A program that adds the package can prove its own claims from the proved rules, and be released.
   To rely on a rule, claim it on your own function that makes the split, as the programs in
-  test/callers/ do. They cover all four splits, but not the rules about copies, owners, minimums or
+  tests/callers/ do. They cover all four splits, but not the rules about copies, owners, minimums or
   spare links, since a caller can't name the words of terms.stet.

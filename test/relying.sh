@@ -1,5 +1,5 @@
 #!/bin/sh
-# Proves and releases each file in callers/ as a new program that adds the package. Such a program
+# Proves and releases each file in tests/callers/ as a new program that adds the package. Each
 # proves the package's claims again for itself, and that can fail though they're proved in here.
 set -eu
 
@@ -7,7 +7,7 @@ package=$PWD
 scratch=$(mktemp -d)
 trap 'rm -rf "$scratch"' EXIT
 
-for caller in "$package"/test/callers/*.stet; do
+for caller in "$package"/tests/callers/*.stet; do
   name=$(basename "$caller" .stet)
   echo "$name"
   stet new "$scratch/$name" tool empty > /dev/null 2>&1
