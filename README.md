@@ -73,8 +73,8 @@ recommender.
 - `minimum` is how many links each member keeps, not counting duplicates and mirrors. It's 1 unless
   you pass one, such as `holdout.Minimum { links: 2, by_member: Map.of_pairs([("ann", 5)]) }`.
 - If you name members there, check `unmatched_members`, since a minimum for "Ann" does nothing for
-  "ann". It lists each of those names that's at neither end of any link passed in, once, in the order
-  that you gave them. Such a name isn't refused.
+  "ann". It lists each of those names that's at neither end of any link passed in, once, in the
+  order that you gave them. Such a name isn't refused.
 - Check `shortfall`. It doesn't mean that no split could reach the target. The forest is chosen
   first, without regard to minimums or copies, and the other links are tried once each. With a
   minimum above 1, the forest can hold many links that could have gone, and on a large network other
@@ -227,8 +227,8 @@ cy bought tea: 0 links between them in training
 12 of 18 links are left to train on
 ```
 The views of the hidden purchases are in neither part. The forest is now made of purchases alone, so
-more owners may fall short. And `exposed` only covers the links that you passed in, so it still shows
-a leak among those, but none that you add afterward.
+more owners may fall short. And `exposed` only covers the links that you passed in, so it still
+shows a leak among those, but none that you add afterward.
 
 ## Hiding members
 `hide_members(links, target, edit rng)` picks members at random, and
@@ -290,8 +290,8 @@ that you declared.
   - `shortfalls` has just the owners who got fewer than the quota, each with how many fewer, in the
     order that members first appear.
   - No spare link is on a cycle made of just spare links and side links. Here a training link is
-    spare if it has an owner, all its owners fell short and own more than their minimum, and both its
-    ends would keep their minimum without it.
+    spare if it has an owner, all its owners fell short and own more than their minimum, and both
+    its ends would keep their minimum without it.
 - The two rules on spare links don't make a shortfall the least possible. Another forest or order
   may do better.
 - When members are hidden:
