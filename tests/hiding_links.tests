@@ -1,17 +1,7 @@
 import holdout { Link, Minimum, Mirror }
 import random
 import ../model
-
-fn split_of(
-  links: [Link],
-  mirrors: [Mirror],
-  target: Size,
-  seed: Int,
-  minimum: Minimum = Minimum {},
-) -> holdout.LinkSplit {
-  var rng = random.new(seed)
-  holdout.hide_links(links, mirrors, target, edit rng, minimum)
-}
+import ./helpers { Few, link_split, minimum_from, no_minimum }
 
 // A triangle of friends, with each friendship written both ways.
 fn friends() -> List<Link> {
@@ -22,16 +12,16 @@ fn friends() -> List<Link> {
 }
 
 test "an empty network falls short by the whole target" {
-  expect split_of([], [], 3, 1) == holdout.LinkSplit { train: [], test: [], shortfall: 3 }
+  expect link_split([], [], 3, 1) == holdout.LinkSplit { train: [], test: [], shortfall: 3 }
 }
 
 test "nothing can be hidden from a chain" {
   links = [Link("ann", "knows", "bo"), Link("cy", "knows", "bo"), Link("cy", "knows", "di")]
-  expect split_of(links, [], 2, each(0..10)).shortfall == 2
+  expect link_split(links, [], 2, each(0..10)).shortfall == 2
 }
 
 test "a hidden link takes its mirror along" {
-  split = split_of(friends(), [Mirror.symmetric("friend of")], 6, each(0..10))
+  split = link_split(friends(), [Mirror.symmetric("friend of")], 6, each(0..10))
   [one, other] = split.test else panic("one friendship can be spared")
   expect one.from == other.to and one.to == other.from and split.shortfall == 4
 }
@@ -45,7 +35,7 @@ test "links that only a chain of mirrors makes copies are hidden together" {
   ]
   other = Link("emma", "r4", "ann")  // It runs the wrong way to be a copy.
   mirrors = each(chain, chain.reversed())
-  hidden = Set.of(List.filled_by(20, seed => split_of(copies + [other], mirrors, 4, seed).test))
+  hidden = Set.of(List.filled_by(20, seed => link_split(copies + [other], mirrors, 4, seed).test))
   expect hidden.size == 2 and hidden.has(copies) and hidden.has([other])
 }
 
@@ -53,19 +43,19 @@ test "links that only a chain of mirrors makes copies are hidden together" {
 expect holdout.max_mirrors == 1_073_741_824
 
 test "a link isn't hidden if its mirror would pass the target" {
-  split = split_of(friends(), [Mirror.symmetric("friend of")], 1, each(0..10))
+  split = link_split(friends(), [Mirror.symmetric("friend of")], 1, each(0..10))
   expect split.train == friends() and split.shortfall == 1
 }
 
 test "the largest target hides all but a spanning forest" {
-  split = split_of(model.clique(6), [], 1 << 56, each(0..10))
+  split = link_split(model.clique(6), [], 1 << 56, each(0..10))
   expect split.train.size == 5 and split.shortfall == (1 << 56) - 10
 }
 
 test "a seed repeats its split, and the next draw gives another" {
   var rng = random.new(7)
   first = holdout.hide_links(model.clique(8), [], 9, edit rng)
-  expect first == split_of(model.clique(8), [], 9, 7) and first.shortfall == 0
+  expect first == link_split(model.clique(8), [], 9, 7) and first.shortfall == 0
   expect first != holdout.hide_links(model.clique(8), [], 9, edit rng)
 }
 
@@ -88,7 +78,7 @@ test "a seed gives the split that it always has" {
   ]
 
   for at, positions in recorded {
-    split = split_of(links, [Mirror("bought", "sold to")], 9, at + 1, Minimum { links: 4 })
+    split = link_split(links, [Mirror("bought", "sold to")], 9, at + 1, Minimum { links: 4 })
     expect split.test == positions.map(position => links[position])
   }
 }
@@ -98,7 +88,9 @@ test "links that are placed alike are hidden equally often, even one with many d
   links = clique + List.filled(20, clique[3])
   var times_hidden = Map<Link, Int>()
   for seed in 0..2_000 {
-    for link in Set.of(split_of(links, [], links.size, seed).test) { times_hidden.increment(link) }
+    for link in Set.of(link_split(links, [], links.size, seed).test) {
+      times_hidden.increment(link)
+    }
   }
 
   // Six of the ten are hidden each time, which is 1,200 times each, give or take 22.
@@ -109,7 +101,7 @@ test "a small target doesn't favor links on short cycles" {
   // A triangle and a ring of twelve can each spare one link.
   var links = model.clique(3)
   for n in 0..12 { links.push(Link("r{n}", "rings", "r{(n + 1) % 12}")) }
-  picks = List.filled_by(1_000, seed => split_of(links, [], 1, seed).test[0].relation)
+  picks = List.filled_by(1_000, seed => link_split(links, [], 1, seed).test[0].relation)
   expect 435 <= picks.count(relation => relation == "rings") <= 565
 }
 
@@ -117,40 +109,35 @@ test "a link with a mirror is tried as early as one without" {
   // Each triangle can spare one side, and whichever is tried first leaves no room for the other.
   links = friends() + model.clique(3)
   mirrors = [Mirror.symmetric("friend of")]
-  picks = List.filled_by(1_000, seed => split_of(links, mirrors, 2, seed).test[0].relation)
+  picks = List.filled_by(1_000, seed => link_split(links, mirrors, 2, seed).test[0].relation)
   expect 435 <= picks.count(relation => relation == "friend of") <= 565
 }
 
 test "duplicates and mirrors don't count toward a minimum" {
   links = friends() + friends()
-  split = split_of(links, [Mirror.symmetric("friend of")], 12, each(0..10), Minimum { links: 2 })
+  split = link_split(links, [Mirror.symmetric("friend of")], 12, each(0..10), Minimum { links: 2 })
   expect split.train == links and split.shortfall == 12
 }
 
 test "a member's own minimum takes the place of the usual one" {
   stricter = Minimum { by_member: Map.of_pairs([("m0", 9), ("nobody", 9)]) }
-  split = split_of(model.clique(6), [], 15, each(0..10), stricter)
+  split = link_split(model.clique(6), [], 15, each(0..10), stricter)
   expect split.test.size > 0 and not model.members_of(split.test).has("m0")
 }
 
 test "with minimums, one forest can fall short where another doesn't" {
   // Only the link between m1 and m2 can go, and only if the forest leaves it out.
   minimum = Minimum { by_member: Map.of_pairs([("m0", 2)]) }
-  shortfalls = List.filled_by(30, seed => split_of(model.clique(3), [], 1, seed, minimum).shortfall)
+  shortfalls =
+    List.filled_by(30, seed => link_split(model.clique(3), [], 1, seed, minimum).shortfall)
   expect shortfalls.has(0) and shortfalls.has(1)
 }
 
 test "a member who only links to themselves stays in training, unless the minimum is 0" {
   links = [Link("ann", "likes", "ann"), Link("ann", "helps", "ann")]
-  expect split_of(links, [], 2, 1).train.size == 1
-  expect split_of(links, [], 2, 1, Minimum { links: 2 }).train.size == 2
-  expect split_of(links, [], 2, 1, Minimum { links: 0 }).train.size == 0
-}
-
-type Few = Int where 0 <= it <= 4
-
-fn minimum_from(usual: Few, for_ann: Few) -> Minimum {
-  Minimum { links: usual, by_member: Map.of_pairs([("ann", for_ann)]) }
+  expect link_split(links, [], 2, 1).train.size == 1
+  expect link_split(links, [], 2, 1, Minimum { links: 2 }).train.size == 2
+  expect link_split(links, [], 2, 1, no_minimum).train.size == 0
 }
 
 test "a split of any network keeps the rules" (
@@ -163,7 +150,7 @@ test "a split of any network keeps the rules" (
 ) {
   links = model.links_from(drawn)
   mirrors = model.mirrors_from(declared.first_items(3))
-  split = split_of(links, mirrors, target, seed, minimum_from(usual, for_ann))
+  split = link_split(links, mirrors, target, seed, minimum_from(usual, for_ann))
   model.expect_shared_out(links, mirrors, [split.train, split.test])
   expect split.test.size + split.shortfall == target
   expect split.exposed == model.exposed(split.test, split.train)
@@ -185,7 +172,7 @@ test "it only falls short when each link that's left is needed or too big" (
 ) {
   links = model.links_from(drawn)
   mirrors = model.mirrors_from(declared.first_items(3))
-  split = split_of(links, mirrors, target, seed, minimum_from(usual, for_ann))
+  split = link_split(links, mirrors, target, seed, minimum_from(usual, for_ann))
 
   can_spare = model.members_of(links).filter(member => {
     model.degree(member, split.train, mirrors) > if member == "ann" { for_ann } else { usual }

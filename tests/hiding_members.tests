@@ -1,29 +1,25 @@
 import holdout { Link, MemberSplit }
 import random
 import ../model
-
-fn split_of(links: [Link], target: Size, seed: Int) -> MemberSplit {
-  var rng = random.new(seed)
-  holdout.hide_members(links, target, edit rng)
-}
+import ./helpers { member_split }
 
 test "hiding two of five members who all know each other" {
-  split = split_of(model.clique(5), 2, each(0..10))
+  split = member_split(model.clique(5), 2, each(0..10))
   expect (split.train.size, split.one_new.size, split.both_new.size) == (3, 6, 1)
   expect split.newcomers.size == 2 and split.stranded.is_empty() and split.shortfall == 0
 }
 
 test "asking for more members than there are hides them all, and reports the rest" {
-  split = split_of(model.clique(3), 1 << 56, 1)
+  split = member_split(model.clique(3), 1 << 56, 1)
   expect split.both_new == model.clique(3) and split.shortfall == (1 << 56) - 3
-  expect split_of([], 2, 1).shortfall == 2
+  expect member_split([], 2, 1).shortfall == 2
 }
 
 test "a member with many links is hidden no more often than the others" {
   star = List.filled_by(4, n => Link("hub", "knows", "m{n}"))
   var times_hidden = Map<Text, Int>()
   for seed in 0..2_000 {
-    for member in split_of(star, 1, seed).newcomers { times_hidden.increment(member) }
+    for member in member_split(star, 1, seed).newcomers { times_hidden.increment(member) }
   }
 
   // That's 400 times each, give or take 18.
@@ -50,7 +46,7 @@ test "a split of any network keeps the rules" (
 ) {
   links = model.links_from(drawn)
   members = model.members_of(links)
-  split = split_of(links, target, seed)
+  split = member_split(links, target, seed)
   parts: List<List<Link>> = [split.train, split.one_new, split.both_new]
   model.expect_shared_out(links, model.mirrors_from(declared), parts)
   for new_ends, part in parts {
@@ -65,7 +61,7 @@ test "a split of any network keeps the rules" (
     not split.newcomers.has(member) and model.degree(member, split.train, []) == 0
   })
 
-  expect split == split_of(links, target, seed)
+  expect split == member_split(links, target, seed)
 }
 
 test "named members' links are sorted, and whoever only knew them is stranded" {
@@ -93,6 +89,6 @@ test "naming a random split's newcomers gives the same split" (
   seed: Int,
 ) {
   links = model.links_from(drawn)
-  split = split_of(links, target, seed)
+  split = member_split(links, target, seed)
   expect holdout.hide_named_members(links, split.newcomers) == MemberSplit { ..split, shortfall: 0 }
 }

@@ -1,18 +1,7 @@
 import holdout { Link, Minimum, Mirror, OwnerSplit }
 import random
 import ../model
-
-fn split_of(
-  links: [Link],
-  mirrors: [Mirror],
-  under_test: [Text],
-  quota: Size,
-  seed: Int,
-  minimum: Minimum = Minimum { links: 0 },
-) -> OwnerSplit {
-  var rng = random.new(seed)
-  holdout.hide_links_per_owner(links, mirrors, under_test, quota, edit rng, minimum)
-}
+import ./helpers { Few, minimum_from, no_minimum, owner_split }
 
 // The shortfalls as a list, since `==` ignores a Map's order.
 fn short(split: OwnerSplit) -> List<Text> {
@@ -26,26 +15,27 @@ fn between(starts: Str, relation: Str, ends: Str) -> List<Link> {
 
 test "tags hold the items together, so each buyer can spare a purchase" (seed: Int) {
   links = between("ann bo cy", "bought", "tea jam") + between("tea jam", "tagged", "food")
-  split = split_of(links, [], ["bought"], 1, seed)
+  split = owner_split(links, [], ["bought"], 1, seed, no_minimum)
   expect split.test.map(link => link.from) == ["ann", "bo", "cy"] and short(split) == []
 }
 
 test "without side links, the forest leaves a buyer short" (seed: Int) {
-  split = split_of(between("ann bo", "bought", "tea jam"), [], ["bought"], 1, seed)
+  split = owner_split(between("ann bo", "bought", "tea jam"), [], ["bought"], 1, seed, no_minimum)
   [hidden] = split.test else panic("a square can spare one side")
   expect short(split) == [if hidden.from == "ann" { "bo by 1" } else { "ann by 1" }]
 }
 
 test "owners who fall short come in the order that they first appear" (seed: Int) {
   links = between("bo", "bought", "jam") + between("ann", "bought", "jam tea")
-  split = split_of(links, [], ["bought"], 2, seed)
+  split = owner_split(links, [], ["bought"], 2, seed, no_minimum)
   expect split.train == links and short(split) == ["bo by 2", "ann by 2"]
 }
 
 test "a side link counts as a first appearance, with its start before its end" (seed: Int) {
   links = between("cy", "knows", "bo")
     + ["ann", "bo", "cy"].map(name => Link(name, "bought", "{name}'s hat"))
-  expect short(split_of(links, [], ["bought"], 1, seed)) == ["cy by 1", "bo by 1", "ann by 1"]
+  expect short(owner_split(links, [], ["bought"], 1, seed, no_minimum))
+    == ["cy by 1", "bo by 1", "ann by 1"]
 }
 
 // Ann has bought two things, and one of those purchases is written three times.
@@ -58,10 +48,10 @@ fn mirrored_purchases() -> List<Link> {
 test "a link and its copies count as one toward a quota" (seed: Int) {
   links = mirrored_purchases()
   mirrors = [Mirror("bought", "bought by")]
-  one = split_of(links, mirrors, ["bought"], 1, seed)
+  one = owner_split(links, mirrors, ["bought"], 1, seed, no_minimum)
   expect (one.test == links[..3] or one.test == links[3..4]) and short(one) == []
 
-  three = split_of(links, mirrors, ["bought"], 3, seed)
+  three = owner_split(links, mirrors, ["bought"], 3, seed, no_minimum)
   expect three.test == links[..4] and short(three) == ["ann by 1"]
 }
 
@@ -76,13 +66,13 @@ test "a link with two owners needs room in both quotas" (seed: Int) {
   friends = between("ann bo cy", "friend of", "ann bo cy").filter(link => link.from != link.to)
   links = friends + between("ann bo cy", "from", "york")
   mirrors = [Mirror.symmetric("friend of")]
-  split = split_of(links, mirrors, ["friend of"], 1, seed)
+  split = owner_split(links, mirrors, ["friend of"], 1, seed, no_minimum)
   [one, other] = split.test else panic("one friendship fills two of the three quotas")
   expect other == Link(one.to, "friend of", one.from)
   third = ["ann", "bo", "cy"].filter(name => name != one.from and name != one.to)
   expect short(split) == ["{third[0]} by 1"]
 
-  two = split_of(links, mirrors, ["friend of"], 2, seed)
+  two = owner_split(links, mirrors, ["friend of"], 2, seed, no_minimum)
   expect two.test == friends and short(two) == []
 }
 
@@ -91,8 +81,8 @@ fn ann_gets_the_spare_sale(seed: Int) -> Bool {
   anns = List.filled(10, Link("ann", "bought", "tea"))
   bos = between("bo", "bought", "tea")
   minimum = Minimum { links: 0, by_member: Map.of_pairs([("tea", 1)]) }
-  split =
-    split_of(anns + bos + between("ann bo tea", "from", "york"), [], ["bought"], 1, seed, minimum)
+  links = anns + bos + between("ann bo tea", "from", "york")
+  split = owner_split(links, [], ["bought"], 1, seed, minimum)
   expect (split.test == anns and short(split) == ["bo by 1"])
     or (split.test == bos and short(split) == ["ann by 1"])
   split.test == anns
@@ -110,35 +100,36 @@ test "each of them gets it half the time" {
 test "a relation under test that no link has is reported, and still gives an owner" (seed: Int) {
   links = between("ann", "bought", "tea")
   mirrors = [Mirror("bought", "bought by")]
-  split = split_of(links, mirrors, ["Bought", "bought by", "Bought"], 1, seed)
+  split = owner_split(links, mirrors, ["Bought", "bought by", "Bought"], 1, seed, no_minimum)
   expect split.test.is_empty() and short(split) == ["tea by 1"]
   expect split.unmatched_relations == ["bought by", "Bought"]
 
-  expect split_of(links, mirrors, [], 1, seed)
+  expect owner_split(links, mirrors, [], 1, seed, no_minimum)
     == OwnerSplit { train: links, test: [], shortfalls: Map(), unmatched_relations: ["bought by"] }
 }
 
 test "a link from a member to themselves counts once" (seed: Int) {
   links = [Link("ann", "likes", "ann"), Link("ann", "knows", "bo")]
-  two = split_of(links, [Mirror.symmetric("likes")], ["likes"], 2, seed)
+  two = owner_split(links, [Mirror.symmetric("likes")], ["likes"], 2, seed, no_minimum)
   expect two.test == links[..1] and short(two) == ["ann by 1"]
 
-  zero = split_of(links, [Mirror.symmetric("likes")], ["likes"], 0, seed)
+  zero = owner_split(links, [Mirror.symmetric("likes")], ["likes"], 0, seed, no_minimum)
   expect zero.test.is_empty() and short(zero) == []
 }
 
 test "losing a link that you don't own uses none of your quota" (seed: Int) {
   follows = [("ann", "bo"), ("bo", "cy"), ("cy", "ann")].map(((a, b)) => Link(a, "follows", b))
-  split = split_of(follows + between("ann bo cy", "from", "york"), [], ["follows"], 1, seed)
+  links = follows + between("ann bo cy", "from", "york")
+  split = owner_split(links, [], ["follows"], 1, seed, no_minimum)
   expect split.test == follows and short(split) == []
 }
 
 test "having a follower doesn't let a member lose their only follow" (seed: Int) {
   ring = [("ann", "bo"), ("bo", "cy"), ("cy", "ann")].map(((a, b)) => Link(a, "follows", b))
-  split = split_of(ring, [], ["follows"], 1, seed, Minimum {})
+  split = owner_split(ring, [], ["follows"], 1, seed)
   expect split.test.is_empty() and short(split) == ["ann by 1", "bo by 1", "cy by 1"]
 
-  free = split_of(ring, [], ["follows"], 1, seed, Minimum { links: 0 })
+  free = owner_split(ring, [], ["follows"], 1, seed, no_minimum)
   [hidden] = free.test else panic("a ring can spare one link")
   others = ["ann", "bo", "cy"].filter(name => name != hidden.from)
   expect short(free) == others.map(name => "{name} by 1")
@@ -150,19 +141,20 @@ test "each owner keeps their own minimum of follows, with duplicates counted onc
     + between("bo", "follows", "ann cy")
     + cys
     + between("ann bo cy", "from", "york")
-  split = split_of(links, [], ["follows"], 2, seed, Minimum {})
+  split = owner_split(links, [], ["follows"], 2, seed)
   expect split.test.map(link => "{link.from} {link.relation}") == ["ann follows", "bo follows"]
   expect short(split) == ["ann by 1", "bo by 1", "cy by 2"]
 
-  free = split_of(links, [], ["follows"], 2, seed, Minimum { by_member: Map.of_pairs([("cy", 0)]) })
+  free =
+    owner_split(links, [], ["follows"], 2, seed, Minimum { by_member: Map.of_pairs([("cy", 0)]) })
   expect free.test.map(link => link.from) == ["ann", "bo", "cy", "cy"] and free.test[2..] == cys
   expect short(free) == ["ann by 1", "bo by 1", "cy by 1"]
 }
 
 test "the largest quota is reported exactly, and an empty network has no owners" (seed: Int) {
-  expect split_of(between("ann", "likes", "ann"), [], ["likes"], 1 << 56, seed).shortfalls["ann"]
-    == (1 << 56) - 1
-  expect split_of([], [], ["likes"], 1 << 56, seed)
+  split = owner_split(between("ann", "likes", "ann"), [], ["likes"], 1 << 56, seed, no_minimum)
+  expect split.shortfalls["ann"] == (1 << 56) - 1
+  expect owner_split([], [], ["likes"], 1 << 56, seed, no_minimum)
     == OwnerSplit { train: [], test: [], shortfalls: Map(), unmatched_relations: ["likes"] }
 }
 
@@ -173,7 +165,7 @@ test "neither a purchase's place nor its copies change its chance" {
   var times_hidden = Map<Link, Int>()
   for seed in 0..2_000 {
     times_hidden.increment(
-      split_of(links, [Mirror("bought", "bought by")], ["bought"], 1, seed).test[0]
+      owner_split(links, [Mirror("bought", "bought by")], ["bought"], 1, seed, no_minimum).test[0]
     )
   }
 
@@ -204,12 +196,10 @@ test "a seed gives the split that it always has" {
   for_items: Map<Text, Size> = Map.of_pairs([("tea", 2), ("jam", 2), ("ham", 2), ("pie", 2)])
   minimum = Minimum { links: 6, by_member: for_items }
   for at, positions in recorded {
-    split = split_of(links, mirrors, ["bought", "friend of"], 3, at + 1, minimum)
+    split = owner_split(links, mirrors, ["bought", "friend of"], 3, at + 1, minimum)
     expect split.test == positions.map(position => links[position])
   }
 }
-
-type Few = Int where 0 <= it <= 3
 
 // A network and the rest of a call's arguments.
 data Drawn {
@@ -229,8 +219,8 @@ fn Drawn.network(self) -> (List<Link>, List<Mirror>, List<Text>) {
 
 test "a split of any network keeps the rules" (drawn: Drawn, for_ann: Few) {
   (links, mirrors, under_test) = drawn.network()
-  minimum = Minimum { links: drawn.minimum, by_member: Map.of_pairs([("ann", for_ann)]) }
-  split = split_of(links, mirrors, under_test, drawn.quota, drawn.seed, minimum)
+  minimum = minimum_from(drawn.minimum, for_ann)
+  split = owner_split(links, mirrors, under_test, drawn.quota, drawn.seed, minimum)
   model.expect_shared_out(links, mirrors, [split.train, split.test])
   expect model.owned_links(split.test, mirrors, under_test) == split.test
   expect split.unmatched_relations == model.unmatched_relations(links, mirrors, under_test)
@@ -276,6 +266,6 @@ test "only two plain shuffles decide which links are hidden" (drawn: Drawn) {
 
 test "a seed repeats its split, even if each relation is named twice" (drawn: Drawn) {
   (links, mirrors, under_test) = drawn.network()
-  expect split_of(links, mirrors, under_test + under_test, drawn.quota, drawn.seed)
-    == split_of(links, mirrors, under_test, drawn.quota, drawn.seed)
+  expect owner_split(links, mirrors, under_test + under_test, drawn.quota, drawn.seed, no_minimum)
+    == owner_split(links, mirrors, under_test, drawn.quota, drawn.seed, no_minimum)
 }

@@ -1,25 +1,7 @@
 import holdout { Link, LinkSplit, Minimum, Mirror }
 import random
 import ../model
-
-fn split_of(
-  links: [Link],
-  mirrors: [Mirror],
-  target: Size,
-  seed: Int,
-  minimum: Minimum = Minimum {},
-) -> LinkSplit {
-  var rng = random.new(seed)
-  holdout.hide_links(links, mirrors, target, edit rng, minimum, whole_pairs: true)
-}
-
-// Two buyers who each viewed and bought the same two items.
-fn shop() -> List<Link> {
-  [("ann", "tea"), ("ann", "jam"), ("bo", "tea"), ("bo", "jam")].flat_map(((buyer, item)) => [
-    Link(buyer, "viewed", item),
-    Link(buyer, "bought", item),
-  ])
-}
+import ./helpers { Few, minimum_from, no_minimum, pair_split, shop }
 
 // Each side of a triangle as `relation`, and then each of them reversed as `inverse`.
 fn triangle(relation: Str, inverse: Str) -> List<Link> {
@@ -37,20 +19,20 @@ fn uneven_pairs() -> List<List<Link>> {
 }
 
 test "a purchase is hidden along with its view" (seed: Int) {
-  split = split_of(shop(), [], 2, seed)
+  split = pair_split(shop(), [], 2, seed)
   [view, purchase] = split.test else panic("one pair can be spared")
   expect view.relation == "viewed" and purchase == Link(view.from, "bought", view.to)
   expect split.shortfall == 0
 }
 
 test "a link is hidden along with its reverse, though no mirror is declared" (seed: Int) {
-  split = split_of(triangle("follows", "follows"), [], 2, seed)
+  split = pair_split(triangle("follows", "follows"), [], 2, seed)
   [one, other] = split.test else panic("one pair can be spared")
   expect other == Link(one.to, "follows", one.from) and split.shortfall == 0
 }
 
 test "a misspelled mirror leaks nothing, and is still reported" (seed: Int) {
-  split = split_of(triangle("manages", "reports to"), [Mirror("manages", "reports_to")], 2, seed)
+  split = pair_split(triangle("manages", "reports to"), [Mirror("manages", "reports_to")], 2, seed)
   [one, other] = split.test else panic("one pair can be spared")
   expect one.relation == "manages" and other == Link(one.to, "reports to", one.from)
   expect split.shortfall == 0 and split.unmatched_relations == ["reports_to"]
@@ -58,27 +40,27 @@ test "a misspelled mirror leaks nothing, and is still reported" (seed: Int) {
 
 test "a member's links to themselves are one pair" (seed: Int) {
   links = [Link("ann", "likes", "ann"), Link("ann", "knows", "bo"), Link("ann", "cites", "ann")]
-  expect split_of(links, [], 2, seed)
+  expect pair_split(links, [], 2, seed)
     == LinkSplit { train: [links[1]], test: [links[0], links[2]], shortfall: 0 }
-  expect split_of(links, [], 1, seed) == LinkSplit { train: links, test: [], shortfall: 1 }
+  expect pair_split(links, [], 1, seed) == LinkSplit { train: links, test: [], shortfall: 1 }
 }
 
 test "the target counts each link of a pair" (seed: Int) {
-  split = split_of(uneven_pairs().flat_map(pair => pair), [], 3, seed)
+  split = pair_split(uneven_pairs().flat_map(pair => pair), [], 3, seed)
   expect uneven_pairs().has(split.test) and split.shortfall == 0
 }
 
 test "a pair with many different links is hidden as often as the others" {
   links = uneven_pairs().flat_map(pair => pair)
-  picks = List.filled_by(3_000, seed => split_of(links, [], 3, seed).test)
+  picks = List.filled_by(3_000, seed => pair_split(links, [], 3, seed).test)
 
   // That's 1,000 times each, give or take 26.
   for pair in uneven_pairs() { expect 900 <= picks.count(pick => pick == pair) <= 1_100 }
 }
 
 test "with no target or no links, nothing is hidden" (seed: Int) {
-  expect split_of(shop(), [], 0, seed) == LinkSplit { train: shop(), test: [], shortfall: 0 }
-  expect split_of([], [], 3, seed) == LinkSplit { train: [], test: [], shortfall: 3 }
+  expect pair_split(shop(), [], 0, seed) == LinkSplit { train: shop(), test: [], shortfall: 0 }
+  expect pair_split([], [], 3, seed) == LinkSplit { train: [], test: [], shortfall: 3 }
 }
 
 test "without the option, the rest of a hidden link's pair stays in training" (seed: Int) {
@@ -91,33 +73,31 @@ test "without the option, the rest of a hidden link's pair stays in training" (s
 
 test "a minimum counts each link of a pair, whether it goes or stays" (seed: Int) {
   // Everyone has four links, in two pairs.
-  expect split_of(shop(), [], 8, seed, Minimum { links: 2 }).test.size == 2
-  expect split_of(shop(), [], 8, seed, Minimum { links: 3 }).test.size == 0
+  expect pair_split(shop(), [], 8, seed, Minimum { links: 2 }).test.size == 2
+  expect pair_split(shop(), [], 8, seed, Minimum { links: 3 }).test.size == 0
 }
 
 test "the duplicates and mirrors in a pair don't count toward a minimum" (seed: Int) {
   links = triangle("manages", "reports to") + triangle("manages", "reports to")
   mirrors = [Mirror("manages", "reports to")]
-  expect split_of(links, [], 12, seed, Minimum { links: 2 }).test.size == 4
-  expect split_of(links, mirrors, 12, seed, Minimum { links: 2 }).test.size == 0
-  expect split_of(links, mirrors, 12, seed, Minimum { links: 1 }).test.size == 4
+  expect pair_split(links, [], 12, seed, Minimum { links: 2 }).test.size == 4
+  expect pair_split(links, mirrors, 12, seed, Minimum { links: 2 }).test.size == 0
+  expect pair_split(links, mirrors, 12, seed, Minimum { links: 1 }).test.size == 4
 }
 
 test "a member whose only pair is with themselves keeps it, unless the minimum is 0" (seed: Int) {
   links = [Link("ann", "likes", "ann"), Link("ann", "helps", "ann")]
-  expect split_of(links, [], 2, seed).train == links
-  expect split_of(links, [], 2, seed, Minimum { links: 0 }).test == links
+  expect pair_split(links, [], 2, seed).train == links
+  expect pair_split(links, [], 2, seed, no_minimum).test == links
 }
 
 test "a pair with many links is tried as early as a pair with one" {
   // The first triangle's sides have three links each, and the second's have one. Each can spare a
   // side, and whichever is tried first leaves no room for the other.
   links = uneven_pairs().flat_map(pair => pair) + model.clique(3)
-  sizes = List.filled_by(1_000, seed => split_of(links, [], 3, seed).test.size)
+  sizes = List.filled_by(1_000, seed => pair_split(links, [], 3, seed).test.size)
   expect 435 <= sizes.count(size => size == 1) <= 565 and sizes.all(size => size is 1 | 3)
 }
-
-type Few = Int where 0 <= it <= 4
 
 test "a split of any network into whole pairs keeps the rules" (
   drawn: List<model.DrawnLink>,
@@ -129,8 +109,8 @@ test "a split of any network into whole pairs keeps the rules" (
 ) {
   links = model.links_from(drawn)
   mirrors = model.mirrors_from(declared.first_items(3))
-  minimum = Minimum { links: usual, by_member: Map.of_pairs([("ann", for_ann)]) }
-  split = split_of(links, mirrors, target, seed, minimum)
+  minimum = minimum_from(usual, for_ann)
+  split = pair_split(links, mirrors, target, seed, minimum)
   model.expect_shared_out(links, mirrors, [split.train, split.test])
   for hidden in split.test {
     expect split.train.all(seen => model.pair_of(seen) != model.pair_of(hidden))
