@@ -140,7 +140,7 @@ test "a member who only links to themselves stays in training, unless the minimu
   expect link_split(links, [], 2, 1, no_minimum).train.size == 0
 }
 
-test "a split of any network keeps the rules" (
+test "a split of any network keeps the rules, with or without whole pairs" (
   drawn: List<model.DrawnLink>,
   declared: List<model.DrawnMirror>,
   target: u8,
@@ -150,10 +150,21 @@ test "a split of any network keeps the rules" (
 ) {
   links = model.links_from(drawn)
   mirrors = model.mirrors_from(declared.first_items(3))
-  split = link_split(links, mirrors, target, seed, minimum_from(usual, for_ann))
+  whole_pairs = each(false, true)
+  var rng = random.new(seed)
+  split =
+    holdout.hide_links(links, mirrors, target, edit rng, minimum_from(usual, for_ann), whole_pairs)
   model.expect_shared_out(links, mirrors, [split.train, split.test])
   expect split.test.size + split.shortfall == target
+  expect split.unmatched_relations == model.unmatched_relations(links, mirrors)
   expect split.exposed == model.exposed(split.test, split.train)
+  if whole_pairs {
+    expect split.exposed.is_empty()
+    for hidden in split.test {
+      expect split.train.all(seen => model.pair_of(seen) != model.pair_of(hidden))
+    }
+  }
+
   for member in model.members_of(links) {
     expect model.reached(member, split.train) == model.reached(member, links)
     required =

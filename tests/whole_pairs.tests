@@ -1,7 +1,7 @@
 import holdout { Link, LinkSplit, Minimum, Mirror }
 import random
 import ../model
-import ./helpers { Few, minimum_from, no_minimum, pair_split, shop }
+import ./helpers { Few, no_minimum, pair_split, shop }
 
 // Each side of a triangle as `relation`, and then each of them reversed as `inverse`.
 fn triangle(relation: Str, inverse: Str) -> List<Link> {
@@ -97,34 +97,6 @@ test "a pair with many links is tried as early as a pair with one" {
   links = uneven_pairs().flat_map(pair => pair) + model.clique(3)
   sizes = List.filled_by(1_000, seed => pair_split(links, [], 3, seed).test.size)
   expect 435 <= sizes.count(size => size == 1) <= 565 and sizes.all(size => size is 1 | 3)
-}
-
-test "a split of any network into whole pairs keeps the rules" (
-  drawn: List<model.DrawnLink>,
-  declared: List<model.DrawnMirror>,
-  target: u8,
-  usual: Few,
-  for_ann: Few,
-  seed: Int,
-) {
-  links = model.links_from(drawn)
-  mirrors = model.mirrors_from(declared.first_items(3))
-  minimum = minimum_from(usual, for_ann)
-  split = pair_split(links, mirrors, target, seed, minimum)
-  model.expect_shared_out(links, mirrors, [split.train, split.test])
-  for hidden in split.test {
-    expect split.train.all(seen => model.pair_of(seen) != model.pair_of(hidden))
-  }
-
-  expect split.test.size + split.shortfall == target
-  expect split.exposed.is_empty()
-  expect split.unmatched_relations == model.unmatched_relations(links, mirrors)
-  for member in model.members_of(links) {
-    expect model.reached(member, split.train) == model.reached(member, links)
-    required =
-      min(if member == "ann" { for_ann } else { usual }, model.degree(member, links, mirrors))
-    expect model.degree(member, split.train, mirrors) >= required
-  }
 }
 
 test "only two plain shuffles of the pairs decide which are hidden" (
