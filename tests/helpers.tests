@@ -58,3 +58,7 @@ pub fn shop() -> List<Link> {
     Link(buyer, "bought", item),
   ])
 }
+
+pub fn ring_of_three(relation: Str) -> List<Link> {
+  [Link("ann", relation, "bo"), Link("bo", relation, "cy"), Link("cy", relation, "ann")]
+}

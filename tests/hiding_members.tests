@@ -1,7 +1,7 @@
 import holdout { Link, MemberSplit }
 import random
 import ../model
-import ./helpers { member_split }
+import ./helpers { member_split, ring_of_three }
 
 test "hiding two of five members who all know each other" {
   split = member_split(model.clique(5), 2, each(0..10))
@@ -13,6 +13,21 @@ test "asking for more members than there are hides them all, and reports the res
   split = member_split(model.clique(3), 1 << 56, 1)
   expect split.both_new == model.clique(3) and split.shortfall == (1 << 56) - 3
   expect member_split([], 2, 1).shortfall == 2
+}
+
+test "hiding nobody leaves every link in training" (seed: Int) {
+  links = ring_of_three("knows")
+  untouched = MemberSplit {
+    train: links,
+    one_new: [],
+    both_new: [],
+    newcomers: Set(),
+    stranded: Set(),
+    shortfall: 0,
+  }
+
+  expect member_split(links, 0, seed) == untouched
+  expect holdout.hide_named_members(links, Set()) == untouched
 }
 
 test "a member with many links is hidden no more often than the others" {

@@ -1,7 +1,7 @@
 import holdout { Link, Minimum, Mirror, OwnerSplit }
 import random
 import ../model
-import ./helpers { Few, minimum_from, no_minimum, owner_split }
+import ./helpers { Few, minimum_from, no_minimum, owner_split, ring_of_three }
 
 // The shortfalls as a list, since `==` ignores a Map's order.
 fn short(split: OwnerSplit) -> List<Text> {
@@ -118,14 +118,14 @@ test "a link from a member to themselves counts once" (seed: Int) {
 }
 
 test "losing a link that you don't own uses none of your quota" (seed: Int) {
-  follows = [("ann", "bo"), ("bo", "cy"), ("cy", "ann")].map(((a, b)) => Link(a, "follows", b))
+  follows = ring_of_three("follows")
   links = follows + between("ann bo cy", "from", "york")
   split = owner_split(links, [], ["follows"], 1, seed, no_minimum)
   expect split.test == follows and short(split) == []
 }
 
 test "having a follower doesn't let a member lose their only follow" (seed: Int) {
-  ring = [("ann", "bo"), ("bo", "cy"), ("cy", "ann")].map(((a, b)) => Link(a, "follows", b))
+  ring = ring_of_three("follows")
   split = owner_split(ring, [], ["follows"], 1, seed)
   expect split.test.is_empty() and short(split) == ["ann by 1", "bo by 1", "cy by 1"]
 
@@ -149,6 +149,43 @@ test "each owner keeps their own minimum of follows, with duplicates counted onc
     owner_split(links, [], ["follows"], 2, seed, Minimum { by_member: Map.of_pairs([("cy", 0)]) })
   expect free.test.map(link => link.from) == ["ann", "bo", "cy", "cy"] and free.test[2..] == cys
   expect short(free) == ["ann by 1", "bo by 1", "cy by 1"]
+}
+
+test "a member who can't spare a follow can still lose a follower" (seed: Int) {
+  links = between("ann", "follows", "bo cy")
+    + between("bo", "follows", "cy")
+    + between("ann bo cy", "from", "york")
+  minimum = Minimum { by_member: Map.of_pairs([("cy", 2)]) }
+  split = owner_split(links, [], ["follows"], 1, seed, minimum)
+  expect split.test == [Link("ann", "follows", "bo")] and short(split) == ["bo by 1"]
+}
+
+test "a side link exposes each copy of a purchase, whichever way they point" (seed: Int) {
+  links = [
+    Link("ann", "bought", "tea"),
+    Link("ann", "bought", "jam"),
+    Link("ham", "bought by", "ann"),
+    Link("ann", "bought", "tea"),
+    Link("tea", "shown to", "ann"),
+    Link("ann", "viewed", "ham"),
+    Link("ann", "from", "york"),
+    Link("jam", "from", "york"),
+  ]
+
+  split = owner_split(links, [Mirror("bought", "bought by")], ["bought"], 3, seed, no_minimum)
+  expect split.test == links[..4] and short(split) == []
+  expect split.exposed == [links[0], links[2], links[3]]
+}
+
+test "once the last purchase is hidden, a second split has no owner to report" (seed: Int) {
+  links = between("ann", "bought", "tea") + between("ann tea", "from", "york")
+  first = owner_split(links, [], ["bought"], 2, seed, no_minimum)
+  expect first.test == links[..1] and short(first) == ["ann by 1"]
+  expect first.unmatched_relations.is_empty()
+
+  second = owner_split(first.train, [], ["bought"], 2, seed, no_minimum)
+  expect second.test.is_empty() and short(second) == []
+  expect second.unmatched_relations == ["bought"]
 }
 
 test "the largest quota is reported exactly, and an empty network has no owners" (seed: Int) {

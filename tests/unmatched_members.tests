@@ -1,15 +1,9 @@
 import holdout { Link, Minimum }
 import random
 import ../model
+import ./helpers { ring_of_three }
 
-fn network() -> List<Link> {
-  [
-    Link("ann", "knows", "bo"),
-    Link("bo", "knows", "cy"),
-    Link("cy", "knows", "ann"),
-    Link("cy", "from", "york"),
-  ]
-}
+fn network() -> List<Link> { ring_of_three("knows") + [Link("cy", "from", "york")] }
 
 // A relation, a member who only has a side link, a near miss, an empty name and a member.
 fn minimums() -> Minimum {
@@ -36,6 +30,18 @@ test "with no links, every name is reported in the order given" (seed: Int) {
   expect holdout.hide_links([], [], 1, edit rng, minimums()).unmatched_members == names
   expect holdout.hide_links_per_owner([], [], ["knows"], 1, edit rng, minimums()).unmatched_members
     == names
+}
+
+test "a member who vanishes from training is unmatched in a second split" (seed: Int) {
+  links = [Link("ann", "likes", "ann"), Link("bo", "likes", "bo")]
+  minimum = Minimum { by_member: Map.of_pairs([("ann", 0)]) }
+  whole_pairs = each(false, true)
+  var rng = random.new(seed)
+  first = holdout.hide_links(links, [], 2, edit rng, minimum, whole_pairs)
+  expect first.test == links[..1] and first.shortfall == 1 and first.unmatched_members.is_empty()
+
+  second = holdout.hide_links(first.train, [], 2, edit rng, minimum, whole_pairs)
+  expect second.test.is_empty() and second.shortfall == 2 and second.unmatched_members == ["ann"]
 }
 
 test "only the links and the names decide the report" (

@@ -1,7 +1,7 @@
 import holdout { Link, LinkSplit, Minimum, Mirror }
 import random
 import ../model
-import ./helpers { Few, no_minimum, pair_split, shop }
+import ./helpers { Few, no_minimum, pair_split, ring_of_three, shop }
 
 // Each side of a triangle as `relation`, and then each of them reversed as `inverse`.
 fn triangle(relation: Str, inverse: Str) -> List<Link> {
@@ -48,6 +48,24 @@ test "a member's links to themselves are one pair" (seed: Int) {
 test "the target counts each link of a pair" (seed: Int) {
   split = pair_split(uneven_pairs().flat_map(pair => pair), [], 3, seed)
   expect uneven_pairs().has(split.test) and split.shortfall == 0
+}
+
+// Only the first link's pair fits in the target, and the forest may protect it.
+fn shortfall_when_one_pair_fits(seed: Int) -> Size {
+  links = ring_of_three("knows") + [Link("bo", "likes", "cy"), Link("cy", "likes", "ann")]
+  split = pair_split(links, [], 1, seed)
+  expect (split.test == links[..1] and split.shortfall == 0)
+    or (split.test.is_empty() and split.shortfall == 1)
+  split.shortfall
+}
+
+test "the only pair that fits is hidden, or else nothing is" (seed: Int) {
+  _ = shortfall_when_one_pair_fits(seed)
+}
+
+test "some seeds protect the only pair that fits, and others hide it" {
+  shortfalls = List.filled_by(300, seed => shortfall_when_one_pair_fits(seed))
+  expect shortfalls.has(0) and shortfalls.has(1)
 }
 
 test "a pair with many different links is hidden as often as the others" {
