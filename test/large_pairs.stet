@@ -1,19 +1,8 @@
 // Hides whole pairs of large networks, and checks the counts. An argument sets how many links each
 // network has.
-import holdout { Link, LinkSplit, Minimum }
+import holdout { Link, Minimum }
 import random
-
-fn timed_split(name: Str, links: [Link], target: Size, minimum: Size) -> LinkSplit {
-  var rng = random.new(1)
-  start = Clock.monotonic()
-  split =
-    holdout.hide_links(links, [], target, edit rng, Minimum { links: minimum }, whole_pairs: true)
-  Console.print(
-    "{name}: hid {split.test.size} of {links.size} links in {Clock.monotonic() - start}"
-  )
-  if split.train.size + split.test.size != links.size { panic("links were lost") }
-  split
-}
+import ./timing { network_size, timed_split }
 
 // Buyers view random items, and buy some of those. The purchases are listed from the item's end.
 fn shop(size: Size) -> List<Link> {
@@ -36,21 +25,40 @@ fn pairs_in(links: [Link]) -> Set<(Text, Text)> {
   }))
 }
 
-fn main() {
-  size = (Env.args().first()?.to_int() else 1_000_000)
+fn split_a_shop(size: Size) {
+  links = shop(size)
+  split = timed_split("a shop", links, (edit rng) => {
+    holdout.hide_links(links, [], size / 10, edit rng, Minimum { links: 2 }, whole_pairs: true)
+  })
 
-  sales = timed_split("a shop", shop(size), size / 10, 2)
-  if sales.shortfall != 0 { panic("a shop has plenty to spare") }
-  if pairs_in(sales.test).has_any(pairs_in(sales.train)) { panic("a pair was split") }
+  if split.shortfall != 0 { panic("a shop has plenty to spare") }
+  if pairs_in(split.test).has_any(pairs_in(split.train)) { panic("a pair was split") }
+}
 
-  // Every link is a pair of its own.
-  ring = List.filled_by(size, n => Link("member {n}", "follows", "member {(n + 1) % size}"))
-  if timed_split("a ring", ring, size, 1).test.size != 1 { panic("a ring can spare one pair") }
+// Every link is a pair of its own.
+fn split_a_ring(size: Size) {
+  links = List.filled_by(size, n => Link("member {n}", "follows", "member {(n + 1) % size}"))
+  split = timed_split("a ring", links, (edit rng) => {
+    holdout.hide_links(links, [], size, edit rng, whole_pairs: true)
+  })
 
-  // There are only three pairs, and no two links have the same relation.
+  if split.test.size != 1 { panic("a ring can spare one pair") }
+}
+
+// There are only three pairs, and no two links have the same relation.
+fn split_a_triangle(size: Size) {
   side = size / 3
-  triangle = List.filled_by(3 * side, n => Link("member {n % 3}", "r{n}", "member {(n + 1) % 3}"))
-  if timed_split("a triangle", triangle, size, side).test.size != side {
-    panic("a triangle can spare one side")
-  }
+  links = List.filled_by(3 * side, n => Link("member {n % 3}", "r{n}", "member {(n + 1) % 3}"))
+  split = timed_split("a triangle", links, (edit rng) => {
+    holdout.hide_links(links, [], size, edit rng, Minimum { links: side }, whole_pairs: true)
+  })
+
+  if split.test.size != side { panic("a triangle can spare one side") }
+}
+
+fn main() {
+  size = network_size()
+  split_a_shop(size)
+  split_a_ring(size)
+  split_a_triangle(size)
 }

@@ -1,33 +1,20 @@
 // Hides a quota of each owner's links in large networks, and checks the counts. An argument sets
 // how many links each has.
-import holdout { Link, Minimum, Mirror, OwnerSplit }
-import random
+import holdout { Link, Minimum, Mirror }
+import ./timing { network_size, timed_split }
 
-fn timed_split(
-  label: Str,
-  links: [Link],
-  mirrors: [Mirror],
-  under_test: [Text],
-  quota: Size,
-  minimum: Size = 0,
-) -> OwnerSplit {
-  var rng = random.new(1)
-  start = Clock.monotonic()
-  split = holdout.hide_links_per_owner(links, mirrors, under_test, quota, edit rng, Minimum {
-    links: minimum,
-  })
-
-  Console.print("{label}: hid {split.test.size} of {links.size} in {Clock.monotonic() - start}")
-  if split.train.size + split.test.size != links.size { panic("links were lost") }
-  split
-}
+const no_minimum = Minimum { links: 0 }
 
 // One tag joins all the items, and each user has bought nine, so the forest needs one of each nine.
 fn split_a_shop(size: Size) {
   users = size / 10
   purchases = List.filled_by(9 * users, n => Link("user {n / 9}", "bought", "item {n % users}"))
   tags = List.filled_by(users, n => Link("item {n}", "tagged", "food"))
-  split = timed_split("a shop", purchases + tags, [], ["bought"], 2)
+  links = purchases + tags
+  split = timed_split("a shop", links, (edit rng) => {
+    holdout.hide_links_per_owner(links, [], ["bought"], 2, edit rng, no_minimum)
+  })
+
   if split.test.map(link => link.from) != List.filled_by(2 * users, n => "user {n / 2}") {
     panic("each user can spare two purchases")
   }
@@ -40,7 +27,10 @@ fn split_a_shop(size: Size) {
 fn split_one_owner(size: Size) {
   relations = List.filled_by(size / 100, n => "r{n}")
   links = List.filled_by(size, n => Link("ann", relations[n % relations.size], "item {n / 10}"))
-  split = timed_split("one owner, many relations", links, [], relations, size)
+  split = timed_split("one owner with many relations", links, (edit rng) => {
+    holdout.hide_links_per_owner(links, [], relations, size, edit rng, no_minimum)
+  })
+
   if split.shortfalls != Map.of_pairs([("ann", size / 10)]) { panic("ann's shortfall is wrong") }
   if split.exposed != split.test { panic("the tenth link exposes the other nine") }
 }
@@ -48,7 +38,11 @@ fn split_one_owner(size: Size) {
 // No two links share a member, so each has two owners who fall short.
 fn split_pairs(size: Size) {
   links = List.filled_by(size, n => Link("member {2 * n}", "friend of", "member {2 * n + 1}"))
-  split = timed_split("pairs", links, [Mirror.symmetric("friend of")], ["friend of"], 1)
+  mirrors = [Mirror.symmetric("friend of")]
+  split = timed_split("pairs", links, (edit rng) => {
+    holdout.hide_links_per_owner(links, mirrors, ["friend of"], 1, edit rng, no_minimum)
+  })
+
   if split.shortfalls.keys() != List.filled_by(2 * size, n => "member {n}") {
     panic("everyone is short, in order")
   }
@@ -62,14 +56,18 @@ fn split_followers(size: Size) {
   })
 
   homes = List.filled_by(members, n => Link("member {n}", "from", "york"))
-  split = timed_split("followers", follows + homes, [], ["follows"], 2, 1)
+  links = follows + homes
+  split = timed_split("followers", links, (edit rng) => {
+    holdout.hide_links_per_owner(links, [], ["follows"], 2, edit rng)
+  })
+
   if split.test.map(link => link.from) != List.filled_by(members, n => "member {n}") {
     panic("each member keeps one of their two follows")
   }
 }
 
 fn main() {
-  size = (Env.args().first()?.to_int() else 1_000_000)
+  size = network_size()
   split_a_shop(size)
   split_one_owner(size)
   split_pairs(size)
