@@ -149,7 +149,7 @@ pub fn hide_links(
 
   // A minimum counts each link of a pair that isn't a copy, so those are flagged before the merge.
   is_counted = network.original_flags()
-  prove flags_distinct(is_counted, links, mirrors)
+  prove flags_distinct(is_counted, links, mirrors, _ => true)
   if whole_pairs { network.merge_pairs() }
   is_protected = random_forest(network, [], edit rng)
 
@@ -161,7 +161,7 @@ pub fn hide_links(
 
   (train, test) = share_out(links, network, is_hidden)
   proof parts_are_in_order(links, mirrors, whole_pairs, network, is_hidden, test, links.size)
-  proof training_has_kept_degrees(links, mirrors, whole_pairs, network, is_counted, is_hidden)
+  proof training_has_degrees(links, mirrors, whole_pairs, network, is_counted, is_hidden)
   proof connected_members_appear(links, train)
   shortfall = target - test.size
   prove shortfall >= 0  // So the claim about the shortfall doesn't rest on a guard.

@@ -158,6 +158,7 @@ pub fn hide_links_per_owner(
   claim result.unmatched_members.all_distinct(name => name)
 
   network = Network(links, mirrors, under_test)
+  is_counted = network.original_flags_under_test()
   sides = network.side_edges()
   is_protected = random_forest(network, sides, edit rng)
 
@@ -165,12 +166,14 @@ pub fn hide_links_per_owner(
   // had a whole turn first would get the last spare link of each item that they share.
   order = network.shuffled_originals(edit rng)
   minimums = network.members.map(member => minimum.for_member(member))
-  (is_hidden, rooms) = choose_per_owner(network, order, is_protected, minimums, quota)
+  (is_hidden, rooms) = choose_per_owner(network, order, is_protected, is_counted, minimums, quota)
 
   (train, test) = share_out(links, network, is_hidden)
   proof parts_are_in_order(links, mirrors, false, network, is_hidden, test, links.size)
   proof originals_have_the_owners(links, mirrors, under_test, network)
-  proof training_keeps_minimums(links, mirrors, under_test, network, is_hidden, minimum, minimums)
+  proof training_keeps_minimums(
+    links, mirrors, under_test, network, is_counted, is_hidden, minimum, minimums,
+  )
   proof owners_keep_their_own(links, mirrors, under_test, network, is_hidden, minimum, minimums)
   proof training_stays_connected(
     links, mirrors, under_test, network, is_hidden, is_protected, sides,
@@ -187,8 +190,8 @@ pub fn hide_links_per_owner(
   unmatched_relations = network.unmatched_relations
   split = OwnerSplit { train, test, shortfalls, unmatched_relations, exposed, unmatched_members }
   proof spare_owned_links_are_protected(
-    split, links, mirrors, under_test, minimum, whole_network, is_hidden, is_protected, minimums,
-    rooms,
+    split, links, mirrors, under_test, minimum, whole_network, is_counted, is_hidden, is_protected,
+    minimums, rooms,
   )
   proof protected_links_bridge_sides(
     split.spare_links(mirrors, under_test, minimum),
@@ -209,10 +212,12 @@ fn choose_per_owner(
   network: Network,
   order: [Size],
   is_protected: [Bool],
+  is_counted: [Bool],
   minimums: [Size],
   quota: Size,
 ) -> (List<Bool>, List<Size>) {
   proved require is_protected.size == network.edges.size and minimums.size == network.members.size
+  proved require network.counts_links_under_test(is_counted)
   proved require every at in order { at < network.edges.size and network.edges[at].original == at }
   proved require order.all_distinct(at => at)
   claim result.0.size == network.edges.size and result.1.size == network.members.size
@@ -220,21 +225,23 @@ fn choose_per_owner(
     if flag { not is_protected[at] and not network.owners[at].is_empty() }
   }
 
-  claim keeps_owned_minimums(network, result.0, minimums)
+  claim keeps_minimums(network.edges, is_counted, result.0, minimums)
   claim owners_keep_minimums(network, result.0, minimums)
   claim are_rooms(result.1, network, result.0, quota)
   claim every at in order {
-    result.0[at] or is_protected[at] or has_to_stay(at, network, result.0, minimums, result.1)
+    result.0[at]
+      or is_protected[at]
+      or has_to_stay(at, network, is_counted, result.0, minimums, result.1)
   }
 
-  var is_hidden = List.filled(network.edges.size, false), degrees = network.owned_degrees()
+  var is_hidden = List.filled(network.edges.size, false), degrees = network.degrees(is_counted)
   var owned = network.numbers_owned()
   var rooms: List<Size> = owned.map(number => if number > 0 { quota } else { 0 })
 
   for step, at in order {
     invariant every later in order[step..] { not is_hidden[later] }
     invariant every member, degree in degrees {
-      degree == kept_owned_degree(network, is_hidden, member, is_hidden.size)
+      degree == kept_degree(network.edges, is_counted, is_hidden, member, is_hidden.size)
     }
 
     invariant every member, number in owned {
@@ -248,7 +255,7 @@ fn choose_per_owner(
     invariant every done in order[..step] {
       is_hidden[done]
         or is_protected[done]
-        or has_to_stay(done, network, is_hidden, minimums, rooms)
+        or has_to_stay(done, network, is_counted, is_hidden, minimums, rooms)
     }
 
     edge = network.edges[at]
@@ -261,7 +268,8 @@ fn choose_per_owner(
       continue
     }
 
-    proof hiding_lowers_owned_degrees(network, is_hidden, at)
+    proof a_group_counts_once(network, is_counted, at, is_hidden.size)
+    proof hiding_lowers_degrees(network, is_counted, is_hidden, at)
     proof hiding_moves_owned_links(network, is_hidden, at)
     is_hidden[at] = true
     degrees[edge.from] -= 1

@@ -43,15 +43,6 @@ pub spec fn Network.is_numbering_of(self, links: [Link]) -> Bool {
   }
 }
 
-// Whether two edges have the same original exactly when their links are copies.
-pub spec fn Network.groups_copies_in(self, links: [Link], mirrors: [Mirror]) -> Bool {
-  @edges.size == links.size and every i, a in links {
-    every j, b in links {
-      are_copies(a, b, mirrors) == (@edges[i].original == @edges[j].original)
-    }
-  }
-}
-
 // Whether two edges have the same original exactly when their links have to be hidden together.
 pub spec fn Network.is_grouping_of(
   self,
@@ -97,7 +88,7 @@ fn fact_of(from: Size, to: Size, meaning: Meaning) -> Fact {
 
 pub fn Network.new(links: [Link], mirrors: [Mirror], under_test: [Text] = []) -> Network {
   require mirrors.size <= max_mirrors
-  claim result.is_numbering_of(links) and result.groups_copies_in(links, mirrors)
+  claim result.is_numbering_of(links) and result.is_grouping_of(links, mirrors, false)
   claim result.members == members_in(links)
   claim result.flags_owners_in(links, mirrors, under_test)
   claim result.unmatched_relations == unmatched_in(links, mirrors, under_test)
@@ -188,6 +179,20 @@ pub fn Network.original_flags(self) -> List<Bool> {
   List.filled_by(@edges.size, at => @edges[at].original == at)
 }
 
+// The same, for just the originals that aren't side links.
+pub fn Network.original_flags_under_test(self) -> List<Bool> {
+  claim @counts_links_under_test(result)
+
+  List.filled_by(@edges.size, at => @edges[at].original == at and not @owners[at].is_empty())
+}
+
+// Whether each link under test is counted once, and no side link is.
+pub spec fn Network.counts_links_under_test(self, is_counted: [Bool]) -> Bool {
+  is_counted.size == @edges.size and every at, flag in is_counted {
+    flag == (@edges[at].original == at and not @owners[at].is_empty())
+  }
+}
+
 // How many links an original stands for, including itself, and how many of those are counted.
 pub data GroupSize { links: Int, counted: Int }
 
@@ -244,28 +249,6 @@ pub spec fn is_counted_at(edges: [Edge], is_counted: [Bool], at: Int, member: In
 // Whether the edge at a position is an original that has this member at an end.
 pub spec fn is_original_at(edges: [Edge], at: Int, member: Int) -> Bool {
   edges.get(at) is some(edge) and edge.original == at and (edge.from == member or edge.to == member)
-}
-
-// Returns how many originals with an owner each member is an end of, whoever that owner is.
-pub fn Network.owned_degrees(self) -> List<Int> {
-  claim result.size == @members.size
-  claim every member, degree in result {
-    degree == range_list(0, @edges.size).count(at => @is_owned_original(at, member))
-  }
-
-  var degrees = List.filled(@members.size, 0)
-  for at, edge in @edges {
-    if edge.original != at or @owners[at].is_empty() { continue }
-    degrees[edge.from] += 1
-    if edge.to != edge.from { degrees[edge.to] += 1 }
-  }
-
-  degrees
-}
-
-// Whether the edge at a position is an original that has an owner, and this member at an end.
-pub spec fn Network.is_owned_original(self, at: Int, member: Int) -> Bool {
-  is_original_at(@edges, at, member) and @owners.get(at) is some(owners) and not owners.is_empty()
 }
 
 // Returns how many originals each member owns.

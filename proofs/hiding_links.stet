@@ -57,10 +57,15 @@ proof fn parts_are_in_order(
   }
 }
 
-// Whether the flags are set for just the links that aren't a copy of an earlier one.
-spec fn flags_distinct(flags: [Bool], links: [Link], mirrors: [Mirror]) -> Bool {
+// Whether the flags are set for just the links that count, and aren't a copy of an earlier one.
+spec fn flags_distinct(
+  flags: [Bool],
+  links: [Link],
+  mirrors: [Mirror],
+  counts: pure fn(Link) -> Bool,
+) -> Bool {
   flags.size == links.size and every at, link in links {
-    flags[at] == every i in 0..at { not are_copies(link, links[i], mirrors) }
+    flags[at] == (counts(link) and every i in 0..at { not are_copies(link, links[i], mirrors) })
   }
 }
 
@@ -153,6 +158,20 @@ proof fn hiding_lowers_degrees(network: Network, is_counted: [Bool], is_hidden: 
   }
 }
 
+// If only originals are counted, no group counts for more than one link.
+proof fn a_group_counts_once(network: Network, is_counted: [Bool], original: Int, size: Int) {
+  require is_counted.size == network.edges.size, 0 <= original < is_counted.size, size >= 0
+  require every at, edge in network.edges {
+    if is_counted[at] { edge.original == at }
+  }
+
+  claim counted_in_group(network.edges, is_counted, original, size)
+    == Int(original < size and is_counted[original])
+  decreases size
+
+  if size > 0 { a_group_counts_once(network, is_counted, original, size - 1) }
+}
+
 proof fn prefix_has_kept_degree(
   links: [Link],
   mirrors: [Mirror],
@@ -162,35 +181,85 @@ proof fn prefix_has_kept_degree(
   is_hidden: [Bool],
   member: Int,
   size: Int,
+  counts: pure fn(Link) -> Bool,
 ) {
   require network.is_numbering_of(links), network.is_grouping_of(links, mirrors, whole_pairs)
-  require flags_distinct(is_counted, links, mirrors)
+  require flags_distinct(is_counted, links, mirrors, counts),
+    copies_count_alike(links, mirrors, counts)
   require is_hidden.size == links.size, 0 <= member < network.members.size, 0 <= size <= links.size
-  claim degree_of(
-    network.members[member],
-    part_of(links, network.edges, is_hidden, false, size),
-    mirrors,
-  ) == kept_degree(network.edges, is_counted, is_hidden, member, size)
+
+  spec kept = part_of(links, network.edges, is_hidden, false, size).filter(counts)
+  claim degree_of(network.members[member], kept, mirrors)
+    == kept_degree(network.edges, is_counted, is_hidden, member, size)
+
   decreases size
 
   if size == 0 { return }
   at = size - 1
   edge = network.edges[at]
-  earlier = part_of(links, network.edges, is_hidden, false, at)
-  prefix_has_kept_degree(links, mirrors, whole_pairs, network, is_counted, is_hidden, member, at)
-  if not is_gone(edge, is_hidden) {
+  train = part_of(links, network.edges, is_hidden, false, at)
+  earlier = train.filter(counts)
+  prefix_has_kept_degree(
+    links, mirrors, whole_pairs, network, is_counted, is_hidden, member, at, counts,
+  )
+  if not is_gone(edge, is_hidden) and counts(links[at]) {
+    prove kept == earlier + [links[at]]
     prove every i in 0..at {
       if are_copies(links[at], links[i], mirrors) {
-        network.edges[i].original == edge.original and earlier.has(links[i])
+        network.edges[i].original == edge.original and train.has(links[i]) and counts(links[i])
       }
     }
 
+    prove every link in train {
+      if counts(link) { earlier.has(link) }
+    }
+
     prove (not is_counted[at]) == any other in earlier { are_copies(links[at], other, mirrors) }
+  } else {
+    prove kept == earlier
   }
 }
 
-// Counting a member's distinct links that aren't hidden gives their degree in training.
+spec fn copies_count_alike(
+  links: [Link],
+  mirrors: [Mirror],
+  counts: pure fn(Link) -> Bool,
+) -> Bool {
+  every a in links {
+    every b in links {
+      if are_copies(a, b, mirrors) { counts(a) == counts(b) }
+    }
+  }
+}
+
+// A member's flagged edges that aren't hidden are as many as their training links that count.
 proof fn training_has_kept_degrees(
+  links: [Link],
+  mirrors: [Mirror],
+  whole_pairs: Bool,
+  network: Network,
+  is_counted: [Bool],
+  is_hidden: [Bool],
+  counts: pure fn(Link) -> Bool,
+) {
+  require network.is_numbering_of(links), network.is_grouping_of(links, mirrors, whole_pairs)
+  require flags_distinct(is_counted, links, mirrors, counts),
+    copies_count_alike(links, mirrors, counts)
+  require is_hidden.size == links.size
+
+  spec kept = part_of(links, network.edges, is_hidden, false, links.size).filter(counts)
+  claim every member, name in network.members {
+    degree_of(name, kept, mirrors)
+      == kept_degree(network.edges, is_counted, is_hidden, member, links.size)
+  } by {
+    prefix_has_kept_degree(
+      links, mirrors, whole_pairs, network, is_counted, is_hidden, member, links.size, counts,
+    )
+  }
+}
+
+// With a target, every link counts toward a minimum.
+proof fn training_has_degrees(
   links: [Link],
   mirrors: [Mirror],
   whole_pairs: Bool,
@@ -199,15 +268,16 @@ proof fn training_has_kept_degrees(
   is_hidden: [Bool],
 ) {
   require network.is_numbering_of(links), network.is_grouping_of(links, mirrors, whole_pairs)
-  require flags_distinct(is_counted, links, mirrors), is_hidden.size == links.size
+  require flags_distinct(is_counted, links, mirrors, _ => true), is_hidden.size == links.size
+
+  spec train = part_of(links, network.edges, is_hidden, false, links.size)
   claim every member, name in network.members {
-    degree_of(name, part_of(links, network.edges, is_hidden, false, links.size), mirrors)
+    degree_of(name, train, mirrors)
       == kept_degree(network.edges, is_counted, is_hidden, member, links.size)
-  } by {
-    prefix_has_kept_degree(
-      links, mirrors, whole_pairs, network, is_counted, is_hidden, member, links.size,
-    )
   }
+
+  training_has_kept_degrees(links, mirrors, whole_pairs, network, is_counted, is_hidden, _ => true)
+  prove train.filter(_ => true) == train
 }
 
 // Whether each link in `part` has a protected original.
@@ -279,7 +349,7 @@ proof fn losing_a_pair_lowers_degrees(
   at: Int,
 ) {
   require network.is_numbering_of(links), network.is_grouping_of(links, mirrors, true)
-  require flags_distinct(is_counted, links, mirrors), is_hidden.size == links.size
+  require flags_distinct(is_counted, links, mirrors, _ => true), is_hidden.size == links.size
   require 0 <= at < links.size, not is_gone(network.edges[at], is_hidden)
 
   spec edge = network.edges[at]
@@ -292,27 +362,8 @@ proof fn losing_a_pair_lowers_degrees(
 
   more = is_hidden.with_item_at(edge.original, true)
   hiding_leaves_other_pairs(links, mirrors, network, is_hidden, at, links.size)
-  training_has_kept_degrees(links, mirrors, true, network, is_counted, more)
+  training_has_degrees(links, mirrors, true, network, is_counted, more)
   hiding_lowers_degrees(network, is_counted, is_hidden, edge.original)
-}
-
-// Of a group of copies, only the original is counted.
-proof fn copies_lose_one(
-  links: [Link],
-  mirrors: [Mirror],
-  network: Network,
-  is_counted: [Bool],
-  original: Int,
-  size: Int,
-) {
-  require network.is_grouping_of(links, mirrors, false), flags_distinct(is_counted, links, mirrors)
-  require 0 <= original < links.size, 0 <= size <= links.size
-  claim counted_in_group(network.edges, is_counted, original, size) <= Int(original < size)
-  decreases size
-
-  if size > 0 {
-    copies_lose_one(links, mirrors, network, is_counted, original, size - 1)
-  }
 }
 
 spec fn spare_in(
@@ -340,7 +391,7 @@ proof fn a_spare_link_is_affordable(
   at: Int,
 ) {
   require network.is_numbering_of(links), network.is_grouping_of(links, mirrors, whole_pairs)
-  require flags_distinct(is_counted, links, mirrors), is_hidden.size == links.size
+  require flags_distinct(is_counted, links, mirrors, _ => true), is_hidden.size == links.size
   require split.train == part_of(links, network.edges, is_hidden, false, links.size)
   require 0 <= at < links.size, not is_gone(network.edges[at], is_hidden)
   require spare_in(split, mirrors, minimum, whole_pairs).has(links[at])
@@ -358,8 +409,8 @@ proof fn a_spare_link_is_affordable(
   if whole_pairs {
     losing_a_pair_lowers_degrees(links, mirrors, network, is_counted, is_hidden, at)
   } else {
-    training_has_kept_degrees(links, mirrors, false, network, is_counted, is_hidden)
-    copies_lose_one(links, mirrors, network, is_counted, edge.original, links.size)
+    training_has_degrees(links, mirrors, false, network, is_counted, is_hidden)
+    a_group_counts_once(network, is_counted, edge.original, links.size)
   }
 }
 
@@ -377,7 +428,7 @@ proof fn spare_links_are_protected(
   target: Int,
 ) {
   require network.is_numbering_of(links), network.is_grouping_of(links, mirrors, whole_pairs)
-  require flags_distinct(is_counted, links, mirrors)
+  require flags_distinct(is_counted, links, mirrors, _ => true)
   require is_hidden.size == links.size, is_protected.size == links.size
   require minimums.size == network.members.size
   require every member, name in network.members { minimums[member] == minimum.for_member(name) }

@@ -3,7 +3,7 @@ part of holdout
 
 spec fn describes(network: Network, links: [Link], mirrors: [Mirror], under_test: [Text]) -> Bool {
   network.is_numbering_of(links)
-    and network.groups_copies_in(links, mirrors)
+    and network.is_grouping_of(links, mirrors, false)
     and network.flags_owners_in(links, mirrors, under_test)
 }
 
@@ -64,104 +64,44 @@ proof fn training_stays_connected(
   }
 }
 
-// How many of the first `size` edges are originals with an owner that the member still has.
-spec fn kept_owned_degree(network: Network, is_hidden: [Bool], member: Int, size: Int) -> Int {
-  range_list(0, size)
-    .count(at => network.is_owned_original(at, member) and is_hidden.get(at) == false)
-}
-
-// Whether everyone who has lost a link still has their minimum, not counting copies or side links.
-spec fn keeps_owned_minimums(network: Network, is_hidden: [Bool], minimums: [Size]) -> Bool {
-  every member, minimum in minimums {
-    every at, flag in is_hidden {
-      if flag and is_original_at(network.edges, at, member) {
-        kept_owned_degree(network, is_hidden, member, is_hidden.size) >= minimum
-      }
-    }
-  }
-}
-
-proof fn hiding_takes_one_owned(
-  network: Network,
-  is_hidden: [Bool],
-  at: Int,
-  member: Int,
-  size: Int,
-) {
-  require 0 <= at < is_hidden.size, not is_hidden[at]
-  claim kept_owned_degree(network, is_hidden.with_item_at(at, true), member, size)
-    == kept_owned_degree(network, is_hidden, member, size)
-      - Int(at < size and network.is_owned_original(at, member))
-}
-
-proof fn hiding_lowers_owned_degrees(network: Network, is_hidden: [Bool], at: Int) {
-  require 0 <= at < is_hidden.size, not is_hidden[at]
-  claim every member in 0..network.members.size {
-    kept_owned_degree(network, is_hidden.with_item_at(at, true), member, is_hidden.size)
-      == kept_owned_degree(network, is_hidden, member, is_hidden.size)
-        - Int(network.is_owned_original(at, member))
-  } by {
-    hiding_takes_one_owned(network, is_hidden, at, member, is_hidden.size)
-  }
-}
-
-proof fn prefix_has_owned_degree(
-  links: [Link],
-  mirrors: [Mirror],
-  under_test: [Text],
-  network: Network,
-  is_hidden: [Bool],
-  member: Int,
-  size: Int,
-) {
-  require describes(network, links, mirrors, under_test)
-  require is_hidden.size == links.size, 0 <= member < network.members.size, 0 <= size <= links.size
-  claim owned_degree_of(
-    network.members[member],
-    part_of(links, network.edges, is_hidden, false, size),
-    mirrors,
-    under_test,
-  ) == kept_owned_degree(network, is_hidden, member, size)
-  decreases size
-
-  if size == 0 { return }
-  at = size - 1
-  edge = network.edges[at]
-  earlier = part_of(links, network.edges, is_hidden, false, at)
-    .filter(link => has_owner(link, mirrors, under_test))
-  now = part_of(links, network.edges, is_hidden, false, size)
-    .filter(link => has_owner(link, mirrors, under_test))
-  prefix_has_owned_degree(links, mirrors, under_test, network, is_hidden, member, at)
-  if not is_gone(edge, is_hidden) and has_owner(links[at], mirrors, under_test) {
-    copies_share_owners(links[edge.original], links[at], mirrors, under_test)
-    prove if edge.original != at {
-      earlier.has(links[edge.original]) and are_copies(links[at], links[edge.original], mirrors)
-    }
-
-    prove (edge.original != at) == any other in earlier { are_copies(links[at], other, mirrors) }
-  } else {
-    prove now == earlier
-  }
-}
-
 proof fn training_has_owned_degrees(
   links: [Link],
   mirrors: [Mirror],
   under_test: [Text],
   network: Network,
+  is_counted: [Bool],
   is_hidden: [Bool],
 ) {
   require describes(network, links, mirrors, under_test), is_hidden.size == links.size
+  require network.counts_links_under_test(is_counted)
   claim every member, name in network.members {
     owned_degree_of(
       name,
       part_of(links, network.edges, is_hidden, false, links.size),
       mirrors,
       under_test,
-    ) == kept_owned_degree(network, is_hidden, member, links.size)
-  } by {
-    prefix_has_owned_degree(links, mirrors, under_test, network, is_hidden, member, links.size)
+    ) == kept_degree(network.edges, is_counted, is_hidden, member, links.size)
   }
+
+  prove every a in links {
+    every b in links {
+      if are_copies(a, b, mirrors) and has_owner(b, mirrors, under_test) {
+        has_owner(a, mirrors, under_test)
+      }
+    }
+  } by {
+    copies_share_owners(a, b, mirrors, under_test)
+  }
+
+  training_has_kept_degrees(
+    links,
+    mirrors,
+    false,
+    network,
+    is_counted,
+    is_hidden,
+    link => has_owner(link, mirrors, under_test),
+  )
 }
 
 proof fn training_keeps_minimums(
@@ -169,12 +109,15 @@ proof fn training_keeps_minimums(
   mirrors: [Mirror],
   under_test: [Text],
   network: Network,
+  is_counted: [Bool],
   is_hidden: [Bool],
   minimum: Minimum,
   minimums: [Size],
 ) {
   require describes(network, links, mirrors, under_test), is_hidden.size == links.size
-  require minimums.size == network.members.size, keeps_owned_minimums(network, is_hidden, minimums)
+  require network.counts_links_under_test(is_counted)
+  require minimums.size == network.members.size
+  require keeps_minimums(network.edges, is_counted, is_hidden, minimums)
   require every member, name in network.members { minimums[member] == minimum.for_member(name) }
 
   spec train = part_of(links, network.edges, is_hidden, false, links.size)
@@ -184,7 +127,7 @@ proof fn training_keeps_minimums(
     }
   }
 
-  training_has_owned_degrees(links, mirrors, under_test, network, is_hidden)
+  training_has_owned_degrees(links, mirrors, under_test, network, is_counted, is_hidden)
 }
 
 // How many of the first `size` edges are originals that the member owns, in the test part or else
@@ -409,6 +352,7 @@ proof fn shortfalls_are_exact(
 spec fn has_to_stay(
   at: Int,
   network: Network,
+  is_counted: [Bool],
   is_hidden: [Bool],
   minimums: [Size],
   rooms: [Size],
@@ -425,9 +369,9 @@ spec fn has_to_stay(
       and minimums.get(edge.to) is some(minimum)
       and owned_in_part(network, is_hidden, false, edge.to, is_hidden.size) <= minimum)
     or (minimums.get(edge.from) is some(minimum)
-      and kept_owned_degree(network, is_hidden, edge.from, is_hidden.size) <= minimum)
+      and kept_degree(network.edges, is_counted, is_hidden, edge.from, is_hidden.size) <= minimum)
     or (minimums.get(edge.to) is some(minimum)
-      and kept_owned_degree(network, is_hidden, edge.to, is_hidden.size) <= minimum)
+      and kept_degree(network.edges, is_counted, is_hidden, edge.to, is_hidden.size) <= minimum)
 }
 
 proof fn spare_owned_links_are_protected(
@@ -437,12 +381,14 @@ proof fn spare_owned_links_are_protected(
   under_test: [Text],
   minimum: Minimum,
   network: Network,
+  is_counted: [Bool],
   is_hidden: [Bool],
   is_protected: [Bool],
   minimums: [Size],
   rooms: [Size],
 ) {
   require describes(network, links, mirrors, under_test)
+  require network.counts_links_under_test(is_counted)
   require is_hidden.size == links.size, is_protected.size == links.size
   require minimums.size == network.members.size
   require every member, name in network.members { minimums[member] == minimum.for_member(name) }
@@ -450,14 +396,16 @@ proof fn spare_owned_links_are_protected(
   require reports(split.shortfalls, network.members, rooms)
   require every at, edge in network.edges {
     if edge.original == at {
-      is_hidden[at] or is_protected[at] or has_to_stay(at, network, is_hidden, minimums, rooms)
+      is_hidden[at]
+        or is_protected[at]
+        or has_to_stay(at, network, is_counted, is_hidden, minimums, rooms)
     }
   }
 
   spec spare = split.spare_links(mirrors, under_test, minimum)
   claim are_protected(spare, links, network.edges, is_protected)
 
-  training_has_owned_degrees(links, mirrors, under_test, network, is_hidden)
+  training_has_owned_degrees(links, mirrors, under_test, network, is_counted, is_hidden)
   prove every member, name in network.members {
     number_owned(name, split.train, mirrors, under_test)
       == owned_in_part(network, is_hidden, false, member, links.size)
@@ -482,7 +430,7 @@ proof fn spare_owned_links_are_protected(
         and split.could_lose_more(first.to, mirrors, under_test, minimum)
     }
 
-    prove not has_to_stay(edge.original, network, is_hidden, minimums, rooms)
+    prove not has_to_stay(edge.original, network, is_counted, is_hidden, minimums, rooms)
   }
 }
 
