@@ -24,7 +24,7 @@ pub data OwnerSplit {
   unmatched_members: List<Text> = [],
 }
 
-// The owned links in training that neither a quota nor a minimum keeps there. All their owners fell
+// The links under test that neither a quota nor a minimum keeps in training. All their owners fell
 // short and own more links than their minimum, and both their ends have more than their minimum.
 pub spec fn OwnerSplit.spare_links(
   self,
@@ -38,8 +38,8 @@ pub spec fn OwnerSplit.spare_links(
         or not owns(link.from, link, mirrors, under_test))
       and (@could_lose_more(link.to, mirrors, under_test, minimum)
         or not owns(link.to, link, mirrors, under_test))
-      and owned_degree_of(link.from, @train, mirrors, under_test) > minimum.for_member(link.from)
-      and owned_degree_of(link.to, @train, mirrors, under_test) > minimum.for_member(link.to)
+      and degree_under_test(link.from, @train, mirrors, under_test) > minimum.for_member(link.from)
+      and degree_under_test(link.to, @train, mirrors, under_test) > minimum.for_member(link.to)
   })
 }
 
@@ -78,7 +78,7 @@ pub fn hide_links_per_owner(
   claim every group: SpecSet<Text> { is_cut_off(group, result.train) == is_cut_off(group, links) }
   claim every member: Text {
     if appears_in(result.test, member) {
-      owned_degree_of(member, result.train, mirrors, under_test) >= minimum.for_member(member)
+      degree_under_test(member, result.train, mirrors, under_test) >= minimum.for_member(member)
     }
   }
 
@@ -189,9 +189,9 @@ pub fn hide_links_per_owner(
   spec whole_network = network  // The report is about to be moved out of it.
   unmatched_relations = network.unmatched_relations
   split = OwnerSplit { train, test, shortfalls, unmatched_relations, exposed, unmatched_members }
-  proof spare_owned_links_are_protected(
+  proof spare_links_under_test_are_protected(
     split, links, mirrors, under_test, minimum, whole_network, is_counted, is_hidden, is_protected,
-    minimums, rooms,
+    minimums, rooms, quota,
   )
   proof protected_links_bridge_sides(
     split.spare_links(mirrors, under_test, minimum),
@@ -226,71 +226,99 @@ fn choose_per_owner(
   }
 
   claim keeps_minimums(network.edges, is_counted, result.0, minimums)
-  claim owners_keep_minimums(network, result.0, minimums)
+  claim owners_still_own_minimums(network, result.0, minimums)
   claim are_rooms(result.1, network, result.0, quota)
   claim every at in order {
     result.0[at]
       or is_protected[at]
-      or has_to_stay(at, network, is_counted, result.0, minimums, result.1)
+      or has_to_stay(at, network, is_counted, result.0, minimums, quota)
   }
 
-  var is_hidden = List.filled(network.edges.size, false), degrees = network.degrees(is_counted)
-  var owned = network.numbers_owned()
-  var rooms: List<Size> = owned.map(number => if number > 0 { quota } else { 0 })
+  var is_hidden = List.filled(network.edges.size, false)
+  var tallies = first_tallies(network, is_counted, minimums, quota)
 
   for step, at in order {
     invariant every later in order[step..] { not is_hidden[later] }
-    invariant every member, degree in degrees {
-      degree == kept_degree(network.edges, is_counted, is_hidden, member, is_hidden.size)
+    invariant every member, tally in tallies {
+      tally.minimum == minimums[member]
+        and tally.degree
+          == kept_degree(network.edges, is_counted, is_hidden, member, is_hidden.size)
+        and tally.owned == owned_in_part(network, is_hidden, false, member, is_hidden.size)
+        and tally.room == room_of(member, network, is_hidden, quota)
     }
 
-    invariant every member, number in owned {
-      number == owned_in_part(network, is_hidden, false, member, is_hidden.size)
-    }
-
-    // An owner's room and their hidden links add up to the quota, so it's never passed.
-    invariant are_rooms(rooms, network, is_hidden, quota)
-
-    // All these counts only fall, so a link that was passed over stays so.
+    // A tally's counts only fall, so a link that was passed over stays so.
     invariant every done in order[..step] {
       is_hidden[done]
         or is_protected[done]
-        or has_to_stay(done, network, is_counted, is_hidden, minimums, rooms)
+        or has_to_stay(done, network, is_counted, is_hidden, minimums, quota)
     }
 
-    edge = network.edges[at]
+    Edge { from, to, .. } = network.edges[at]
     owners = network.owners[at]
     if owners.is_empty() or is_protected[at] { continue }
-    if (owners.from and rooms[edge.from] == 0) or (owners.to and rooms[edge.to] == 0) { continue }
-    if owners.from and owned[edge.from] <= minimums[edge.from] { continue }
-    if owners.to and owned[edge.to] <= minimums[edge.to] { continue }
-    if degrees[edge.from] <= minimums[edge.from] or degrees[edge.to] <= minimums[edge.to] {
-      continue
+    if not tallies[from].can_lose(owners.from) or not tallies[to].can_lose(owners.to) { continue }
+
+    proof {
+      a_group_counts_once(network, is_counted, at, is_hidden.size)
+      hiding_lowers_degrees(network, is_counted, is_hidden, at)
+      hiding_moves_owned_links(network, is_hidden, at)
     }
 
-    proof a_group_counts_once(network, is_counted, at, is_hidden.size)
-    proof hiding_lowers_degrees(network, is_counted, is_hidden, at)
-    proof hiding_moves_owned_links(network, is_hidden, at)
     is_hidden[at] = true
-    degrees[edge.from] -= 1
-    if edge.to == edge.from {
-      rooms[edge.from] -= 1
-      owned[edge.from] -= 1
+    if from == to {
+      // A link to oneself counts once. Side links were skipped, so it has an owner, and whichever
+      // end that is, it's this member.
+      tallies[from].lose(is_owner: true)
     } else {
-      degrees[edge.to] -= 1
-      if owners.from {
-        rooms[edge.from] -= 1
-        owned[edge.from] -= 1
-      }
-
-      if owners.to {
-        rooms[edge.to] -= 1
-        owned[edge.to] -= 1
-      }
+      tallies[from].lose(owners.from)
+      tallies[to].lose(owners.to)
     }
   }
 
-  (is_hidden, rooms)
+  (is_hidden, tallies.map(tally => tally.room))
+}
+
+// What one member has left, as links are hidden.
+data Tally {
+  minimum: Size,
+  degree: Int,  // Their training links that are under test, whichever end owns them.
+  owned: Int,   // Their training links that they own themselves.
+  room: Size,   // What's left of their quota. A member who owns nothing has none.
+}
+
+fn first_tallies(
+  network: Network,
+  is_counted: [Bool],
+  minimums: [Size],
+  quota: Size,
+) -> List<Tally> {
+  proved require is_counted.size == network.edges.size and minimums.size == network.members.size
+
+  degrees = network.degrees(is_counted)
+  owned = network.numbers_owned()
+  List.filled_by(minimums.size, member => Tally {
+    minimum: minimums[member],
+    degree: degrees[member],
+    owned: owned[member],
+    room: if owned[member] > 0 { quota } else { 0 },
+  })
+}
+
+// Each end of a link has to keep their minimum. One who owns the link also has to keep that many of
+// their own, and have room in their quota.
+fn Tally.can_lose(self, is_owner: Bool) -> Bool {
+  @degree > @minimum and (not is_owner or (@owned > @minimum and @room > 0))
+}
+
+fn Tally.lose(edit self, is_owner: Bool) {
+  proved require @can_lose(is_owner)
+
+  @degree -= 1
+  if is_owner {
+    @owned -= 1
+    @room -= 1
+  }
 }
 
 // Returns the members who have room left, each with how much.

@@ -25,7 +25,7 @@ import ./terms {
   appears_in, are_copies, are_in_one_pair, go_together, outside_pair, is_forest_of_pairs,
   connected_members_appear, copies_share_owners, crosses_alone, degree_of, exposed_in, has_owner,
   is_cut_off, is_forest, is_forest_beside, members_are_those_who_appear, members_in, new_ends,
-  number_owned, owned_degree_of, owning_is_counted, owns, touches, unmatched_in,
+  number_owned, degree_under_test, owning_is_counted, owns, touches, unmatched_in,
 }
 
 pub type Link = declared.Link

@@ -203,7 +203,7 @@ pub fn training_pairs(
   train
 }
 
-pub fn owned_links(links: [Link], mirrors: [Mirror], under_test: [Text]) -> List<Link> {
+pub fn links_under_test(links: [Link], mirrors: [Mirror], under_test: [Text]) -> List<Link> {
   links.filter(link => not owners(link, mirrors, under_test).is_empty())
 }
 
@@ -222,19 +222,20 @@ pub fn training_per_owner(
   minimum: Size,
   edit rng: random.Rng,
 ) -> List<Link> {
-  owned = owned_links(links, mirrors, under_test)
+  testable = links_under_test(links, mirrors, under_test)
   order = shuffled_distinct(links, mirrors, edit rng)
   var forest = List<Link>()
-  for link in order.filter(link => not owned.has(link)) + order.filter(link => owned.has(link)) {
+  for link in order.filter(link => not testable.has(link))
+      + order.filter(link => testable.has(link)) {
     if not reached(link.from, forest).has(link.to) { forest.push(link) }
   }
 
   var train = copy links, hidden = List<Link>()
   for link in shuffled_distinct(links, mirrors, edit rng) {
-    if not owned.has(link) or forest.has(link) { continue }
+    if not testable.has(link) or forest.has(link) { continue }
     copies = spellings(link, mirrors)
     rest = train.filter(other => not copies.has(other))
-    counted = rest.filter(other => owned.has(other))
+    counted = rest.filter(other => testable.has(other))
     keeps_minimums = [link.from, link.to].all(end => degree(end, counted, mirrors) >= minimum)
     has_room = owners(link, mirrors, under_test)
       .all(owner => { number_owned(owner, hidden, mirrors, under_test) < quota })

@@ -179,7 +179,7 @@ pub fn Network.original_flags(self) -> List<Bool> {
   List.filled_by(@edges.size, at => @edges[at].original == at)
 }
 
-// The same, for just the originals that aren't side links.
+// The same, for just the links under test, which are those that have an owner.
 pub fn Network.original_flags_under_test(self) -> List<Bool> {
   claim @counts_links_under_test(result)
 
@@ -261,7 +261,7 @@ pub fn Network.numbers_owned(self) -> List<Int> {
     owners = @owners[at]
     if edge.original != at or owners.is_empty() { continue }
     if edge.to == edge.from {
-      numbers[edge.from] += 1
+      numbers[edge.from] += 1  // Whichever end owns it, that's this member.
     } else {
       if owners.from { numbers[edge.from] += 1 }
       if owners.to { numbers[edge.to] += 1 }

@@ -83,6 +83,8 @@ pub spec fn owns(member: Str, link: Link, mirrors: [Mirror], under_test: [Text])
     or (link.to == member and is_tested(link.relation, true, mirrors, under_test))
 }
 
+// A link that has an owner is under test, and any other is a side link. Where a name says "owned",
+// it always means owned by one given member.
 pub spec fn has_owner(link: Link, mirrors: [Mirror], under_test: [Text]) -> Bool {
   owns(link.from, link, mirrors, under_test) or owns(link.to, link, mirrors, under_test)
 }
@@ -136,8 +138,8 @@ pub spec fn degree_of(member: Str, links: [Link], mirrors: [Mirror]) -> Int {
   degree_of(member, earlier, mirrors) + Int(touches(link, member) and not is_repeat)
 }
 
-// How many of a member's links have an owner, whoever that is.
-pub spec fn owned_degree_of(
+// How many of a member's links are under test, whichever end owns them.
+pub spec fn degree_under_test(
   member: Str,
   links: [Link],
   mirrors: [Mirror],

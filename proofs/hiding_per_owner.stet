@@ -64,7 +64,7 @@ proof fn training_stays_connected(
   }
 }
 
-proof fn training_has_owned_degrees(
+proof fn training_has_degrees_under_test(
   links: [Link],
   mirrors: [Mirror],
   under_test: [Text],
@@ -75,7 +75,7 @@ proof fn training_has_owned_degrees(
   require describes(network, links, mirrors, under_test), is_hidden.size == links.size
   require network.counts_links_under_test(is_counted)
   claim every member, name in network.members {
-    owned_degree_of(
+    degree_under_test(
       name,
       part_of(links, network.edges, is_hidden, false, links.size),
       mirrors,
@@ -123,11 +123,11 @@ proof fn training_keeps_minimums(
   spec train = part_of(links, network.edges, is_hidden, false, links.size)
   claim every name: Text {
     if appears_in(part_of(links, network.edges, is_hidden, true, links.size), name) {
-      owned_degree_of(name, train, mirrors, under_test) >= minimum.for_member(name)
+      degree_under_test(name, train, mirrors, under_test) >= minimum.for_member(name)
     }
   }
 
-  training_has_owned_degrees(links, mirrors, under_test, network, is_counted, is_hidden)
+  training_has_degrees_under_test(links, mirrors, under_test, network, is_counted, is_hidden)
 }
 
 // How many of the first `size` edges are originals that the member owns, in the test part or else
@@ -143,16 +143,19 @@ spec fn owned_in_part(
     .count(at => network.is_original_owned_by(at, member) and is_hidden.get(at) == is_test)
 }
 
-// Whether each owner's room is what's left of their quota, and the other members have none.
+// What's left of an owner's quota. The other members have no room.
+spec fn room_of(member: Int, network: Network, is_hidden: [Bool], quota: Int) -> Int {
+  allowed = if network.originals_owned_by(member) > 0 { quota } else { 0 }
+  allowed - owned_in_part(network, is_hidden, true, member, is_hidden.size)
+}
+
+// A Size is never negative, so this also says that no quota is passed.
 spec fn are_rooms(rooms: [Size], network: Network, is_hidden: [Bool], quota: Int) -> Bool {
-  every member, room in rooms {
-    room + owned_in_part(network, is_hidden, true, member, is_hidden.size)
-      == if network.originals_owned_by(member) > 0 { quota } else { 0 }
-  }
+  every member, room in rooms { room == room_of(member, network, is_hidden, quota) }
 }
 
 // Whether everyone who has lost a link that they own still owns their minimum.
-spec fn owners_keep_minimums(network: Network, is_hidden: [Bool], minimums: [Size]) -> Bool {
+spec fn owners_still_own_minimums(network: Network, is_hidden: [Bool], minimums: [Size]) -> Bool {
   every member, minimum in minimums {
     if owned_in_part(network, is_hidden, true, member, is_hidden.size) > 0 {
       owned_in_part(network, is_hidden, false, member, is_hidden.size) >= minimum
@@ -238,7 +241,8 @@ proof fn owners_keep_their_own(
   minimums: [Size],
 ) {
   require describes(network, links, mirrors, under_test), is_hidden.size == links.size
-  require minimums.size == network.members.size, owners_keep_minimums(network, is_hidden, minimums)
+  require minimums.size == network.members.size,
+    owners_still_own_minimums(network, is_hidden, minimums)
   require every member, name in network.members { minimums[member] == minimum.for_member(name) }
 
   spec train = part_of(links, network.edges, is_hidden, false, links.size)
@@ -347,34 +351,39 @@ proof fn shortfalls_are_exact(
   }
 }
 
-// Whether an original has no owner, an owner with no room or none of their own links to spare, or
-// an end with no link to spare.
+// Whether an original is a side link, or one of its ends can't lose it.
 spec fn has_to_stay(
   at: Int,
   network: Network,
   is_counted: [Bool],
   is_hidden: [Bool],
   minimums: [Size],
-  rooms: [Size],
+  quota: Int,
 ) -> Bool {
   edge = network.edges.get(at) else return false
   owners = network.owners.get(at) else return false
   owners.is_empty()
-    or (owners.from and rooms.get(edge.from) == 0)
-    or (owners.to and rooms.get(edge.to) == 0)
-    or (owners.from
-      and minimums.get(edge.from) is some(minimum)
-      and owned_in_part(network, is_hidden, false, edge.from, is_hidden.size) <= minimum)
-    or (owners.to
-      and minimums.get(edge.to) is some(minimum)
-      and owned_in_part(network, is_hidden, false, edge.to, is_hidden.size) <= minimum)
-    or (minimums.get(edge.from) is some(minimum)
-      and kept_degree(network.edges, is_counted, is_hidden, edge.from, is_hidden.size) <= minimum)
-    or (minimums.get(edge.to) is some(minimum)
-      and kept_degree(network.edges, is_counted, is_hidden, edge.to, is_hidden.size) <= minimum)
+    or is_at_a_limit(edge.from, owners.from, network, is_counted, is_hidden, minimums, quota)
+    or is_at_a_limit(edge.to, owners.to, network, is_counted, is_hidden, minimums, quota)
 }
 
-proof fn spare_owned_links_are_protected(
+// Whether a member has no link to spare, or is an owner with no room or none of their own to spare.
+spec fn is_at_a_limit(
+  member: Int,
+  is_owner: Bool,
+  network: Network,
+  is_counted: [Bool],
+  is_hidden: [Bool],
+  minimums: [Size],
+  quota: Int,
+) -> Bool {
+  minimum = minimums.get(member) else return false
+  kept_degree(network.edges, is_counted, is_hidden, member, is_hidden.size) <= minimum
+    or (is_owner and owned_in_part(network, is_hidden, false, member, is_hidden.size) <= minimum)
+    or (is_owner and room_of(member, network, is_hidden, quota) <= 0)
+}
+
+proof fn spare_links_under_test_are_protected(
   split: OwnerSplit,
   links: [Link],
   mirrors: [Mirror],
@@ -386,6 +395,7 @@ proof fn spare_owned_links_are_protected(
   is_protected: [Bool],
   minimums: [Size],
   rooms: [Size],
+  quota: Size,
 ) {
   require describes(network, links, mirrors, under_test)
   require network.counts_links_under_test(is_counted)
@@ -393,19 +403,20 @@ proof fn spare_owned_links_are_protected(
   require minimums.size == network.members.size
   require every member, name in network.members { minimums[member] == minimum.for_member(name) }
   require split.train == part_of(links, network.edges, is_hidden, false, links.size)
+  require are_rooms(rooms, network, is_hidden, quota)
   require reports(split.shortfalls, network.members, rooms)
   require every at, edge in network.edges {
     if edge.original == at {
       is_hidden[at]
         or is_protected[at]
-        or has_to_stay(at, network, is_counted, is_hidden, minimums, rooms)
+        or has_to_stay(at, network, is_counted, is_hidden, minimums, quota)
     }
   }
 
   spec spare = split.spare_links(mirrors, under_test, minimum)
   claim are_protected(spare, links, network.edges, is_protected)
 
-  training_has_owned_degrees(links, mirrors, under_test, network, is_counted, is_hidden)
+  training_has_degrees_under_test(links, mirrors, under_test, network, is_counted, is_hidden)
   prove every member, name in network.members {
     number_owned(name, split.train, mirrors, under_test)
       == owned_in_part(network, is_hidden, false, member, links.size)
@@ -430,7 +441,7 @@ proof fn spare_owned_links_are_protected(
         and split.could_lose_more(first.to, mirrors, under_test, minimum)
     }
 
-    prove not has_to_stay(edge.original, network, is_counted, is_hidden, minimums, rooms)
+    prove not has_to_stay(edge.original, network, is_counted, is_hidden, minimums, quota)
   }
 }
 

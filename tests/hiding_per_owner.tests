@@ -259,11 +259,11 @@ test "a split of any network keeps the rules" (drawn: Drawn, for_ann: Few) {
   minimum = minimum_from(drawn.minimum, for_ann)
   split = owner_split(links, mirrors, under_test, drawn.quota, drawn.seed, minimum)
   model.expect_shared_out(links, mirrors, [split.train, split.test])
-  expect model.owned_links(split.test, mirrors, under_test) == split.test
+  expect model.links_under_test(split.test, mirrors, under_test) == split.test
   expect split.unmatched_relations == model.unmatched_relations(links, mirrors, under_test)
   expect split.exposed == model.exposed(split.test, split.train)
 
-  counted = model.owned_links(split.train, mirrors, under_test)
+  counted = model.links_under_test(split.train, mirrors, under_test)
   var fell_short = List<Text>()
   for member in Set.of(links.flat_map(link => [link.from, link.to])) {
     expect model.reached(member, split.train) == model.reached(member, links)
