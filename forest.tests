@@ -1,9 +1,11 @@
 import ./link { Link, Mirror }
+import ./meanings { read_relations }
 import ./model
 
 fn forest_of(links: [Link], mirrors: [Mirror], seed: Int) -> List<Link> {
+  (meanings, _) = read_relations(links, mirrors, [])
   var rng = random.new(seed), forest = List<Link>()
-  for at, is_in_forest in random_forest(Network(links, mirrors), [], edit rng) {
+  for at, is_in_forest in random_forest(Network(links, meanings), [], edit rng) {
     if is_in_forest { forest.push(links[at]) }
   }
 
@@ -37,7 +39,8 @@ test "a forest adds to the kept links just what it needs to join the rest" (
   seed: Int,
 ) {
   links = model.links_from(drawn)
-  network = Network(links, [])
+  (meanings, _) = read_relations(links, [], [])
+  network = Network(links, meanings)
   kept = min(each(1, 3), links.size)
   var rng = random.new(seed), joined = copy links[..kept]
   for at, is_in_forest in random_forest(network, network.edges[..kept], edit rng) {

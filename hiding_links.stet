@@ -145,7 +145,8 @@ pub fn hide_links(
 
   claim result.unmatched_members.all_distinct(name => name)
 
-  var network = Network(links, mirrors)
+  (meanings, unmatched_relations) = read_relations(links, mirrors, [])
+  var network = Network(links, meanings)
 
   // A minimum counts each link of a pair that isn't a copy, so those are flagged before the merge.
   is_counted = network.original_flags()
@@ -168,11 +169,9 @@ pub fn hide_links(
   exposed = if whole_pairs { List<Link>() } else { exposed_links(links, network, is_hidden) }
   unmatched_members = minimum.unmatched_among(network.members)
   proof unmatched_members_are_exact(links, network, minimum, unmatched_members)
-  spec whole_network = network  // The report is about to be moved out of it.
-  unmatched_relations = network.unmatched_relations
   split = LinkSplit { train, test, shortfall, unmatched_relations, exposed, unmatched_members }
   proof spare_links_are_protected(
-    split, links, mirrors, minimum, whole_pairs, whole_network, is_counted, is_hidden, is_protected,
+    split, links, mirrors, minimum, whole_pairs, network, is_counted, is_hidden, is_protected,
     minimums, target,
   )
   proof protected_links_are_a_forest(
@@ -180,7 +179,7 @@ pub fn hide_links(
     links,
     mirrors,
     whole_pairs,
-    whole_network,
+    network,
     is_protected,
   )
   split

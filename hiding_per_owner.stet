@@ -157,7 +157,8 @@ pub fn hide_links_per_owner(
 
   claim result.unmatched_members.all_distinct(name => name)
 
-  network = Network(links, mirrors, under_test)
+  (meanings, unmatched_relations) = read_relations(links, mirrors, under_test)
+  network = Network(links, meanings)
   is_counted = network.original_flags_under_test()
   sides = network.side_edges()
   is_protected = random_forest(network, sides, edit rng)
@@ -186,11 +187,9 @@ pub fn hide_links_per_owner(
   exposed = exposed_links(links, network, is_hidden)
   unmatched_members = minimum.unmatched_among(network.members)
   proof unmatched_members_are_exact(links, network, minimum, unmatched_members)
-  spec whole_network = network  // The report is about to be moved out of it.
-  unmatched_relations = network.unmatched_relations
   split = OwnerSplit { train, test, shortfalls, unmatched_relations, exposed, unmatched_members }
   proof spare_links_under_test_are_protected(
-    split, links, mirrors, under_test, minimum, whole_network, is_counted, is_hidden, is_protected,
+    split, links, mirrors, under_test, minimum, network, is_counted, is_hidden, is_protected,
     minimums, rooms, quota,
   )
   proof protected_links_bridge_sides(
@@ -198,7 +197,7 @@ pub fn hide_links_per_owner(
     links,
     mirrors,
     under_test,
-    whole_network,
+    network,
     is_protected,
     sides,
   )

@@ -20,6 +20,7 @@ part hiding_links, hiding_members, hiding_per_owner, proofs/hiding_links, proofs
 import random
 import ./forest { has_no_cycle, is_only_exit, random_forest, spans }
 import ./link as declared
+import ./meanings { read_relations }
 import ./network { Edge, Network, counted_in_group, is_counted_at, is_original_at, pair_of }
 import ./terms {
   appears_in, are_copies, are_in_one_pair, go_together, outside_pair, is_forest_of_pairs,

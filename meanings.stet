@@ -1,4 +1,5 @@
-// Works out which relations say the same thing, once mirrors are taken into account.
+// Works out which relations say the same thing, once mirrors are taken into account, and which of
+// the caller's names for them no link has.
 part proofs/meanings
 
 import graph
@@ -35,28 +36,60 @@ pub spec fn match_tests(
 }
 
 pub data Meanings {
-  of_links: List<Meaning>,  // One for each link's relation.
-  under_test: Set<Size>,    // What the relations under test say when they're read forward.
-  unmatched: List<Text>,    // The relations in a mirror or under test that no link has.
+  of_links: List<Meaning>,     // One for each link's relation.
+  tested_readings: Set<Size>,  // What the relations under test say when they're read forward.
 }
 
-// Mirrors chain, so two mirrors of one relation mean the same, even if no link has that relation.
-pub fn meanings_of(links: [Link], mirrors: [Mirror], under_test: [Text]) -> Meanings {
+// Whether these are what the links mean, given the mirrors and the relations under test.
+pub spec fn Meanings.are_those_of(
+  self,
+  links: [Link],
+  mirrors: [Mirror],
+  under_test: [Text],
+) -> Bool {
+  @of_links.size == links.size and every i, a in links {
+    match_tests(a.relation, @of_links[i], @tested_readings, mirrors, under_test)
+      and every j, b in links {
+        match_chains(a.relation, b.relation, @of_links[i], @of_links[j], mirrors)
+      }
+  }
+}
+
+// Returns what the links mean, and the relations in a mirror or under test that no link has. Both
+// come from one numbering of the names, so that no name has to be looked up twice.
+pub fn read_relations(
+  links: [Link],
+  mirrors: [Mirror],
+  under_test: [Text],
+) -> (Meanings, List<Text>) {
   require mirrors.size <= max_mirrors
-  claim result.of_links.size == links.size
-  claim every i, a in links {
-    every j, b in links {
-      match_chains(a.relation, b.relation, result.of_links[i], result.of_links[j], mirrors)
-    }
+  claim result.0.are_those_of(links, mirrors, under_test)
+  claim result.1 == unmatched_in(links, mirrors, under_test)
+
+  var relations = join_mirrors(mirrors)
+  spec joined = relations
+  tested_readings = relations.read_forward(under_test)
+  (of_links, is_matched) = relations.read_links(links)
+  meanings = Meanings { of_links, tested_readings }
+
+  proof {
+    readings_give_the_meanings(meanings, links, mirrors, under_test, joined, relations)
+    named = with_names(names_in(mirrors), under_test)
+    unflagged_are_unmatched(links, named, relations.names.keys(), is_matched, relations.names.size)
   }
 
-  claim every at, link in links {
-    match_tests(link.relation, result.of_links[at], result.under_test, mirrors, under_test)
-  }
+  (meanings, relations.into_unmatched(is_matched))
+}
 
-  claim result.unmatched == unmatched_in(links, mirrors, under_test)
+// Relations are numbered in the order that they're met. Number r is reading 2r when it's read
+// forward, and 2r + 1 when it's read backward. Readings that say the same thing share a set.
+type Relations { names: Map<Text, ()>, readings: graph.UnionFind }
 
-  // Relation number r is reading 2r when it's read forward, and 2r + 1 when it's read backward.
+// Mirrors chain, so two mirrors of one relation mean the same, even if no link has that relation.
+fn join_mirrors(mirrors: [Mirror]) -> Relations {
+  proved require mirrors.size <= max_mirrors
+  claim result.names.keys() == names_in(mirrors) and result.follow(mirrors)
+
   var relations = Map<Text, ()>(), readings = graph.UnionFind.new()
   for at, mirror in mirrors {
     invariant relations.size <= 2 * at  // So each reading fits in the UnionFind.
@@ -81,77 +114,65 @@ pub fn meanings_of(links: [Link], mirrors: [Mirror], under_test: [Text]) -> Mean
     proof union_stays_justified(halfway, readings, 2 * relation + 1, 2 * inverse, names, mirrors)
   }
 
+  Relations { names: relations, readings }
+}
+
+// Returns what each of the relations says when it's read from a link's start.
+fn Relations.read_forward(edit self, under_test: [Text]) -> Set<Size> {
+  claim @only_add_names_to(old self)
+    and @names.keys() == with_names((old @names).keys(), under_test)
+  claim are_readings_of(result, under_test, @names, @readings)
+
   var tested = Set<Size>()
   for at, name in under_test {
-    invariant every mirror in mirrors { is_joined(mirror, relations, readings) }
-    invariant is_justified(readings, relations.keys(), mirrors)
-    invariant relations.keys() == with_names(names_in(mirrors), under_test[..at])
-    invariant are_readings_of(tested, under_test[..at], relations, readings)
+    invariant @only_add_names_to(old self)
+    invariant @names.keys() == with_names((old @names).keys(), under_test[..at])
+    invariant are_readings_of(tested, under_test[..at], @names, @readings)
 
-    spec old_names = relations.keys()
-    relation = relations.position_or_insert(name, ())
-    proof more_names_stay_justified(readings, old_names, relations.keys(), mirrors)
-    tested.add(readings.find(2 * relation))
+    relation = @names.position_or_insert(name, ())
+    tested.add(@readings.find(2 * relation))
   }
 
-  // The names so far have the first numbers, and each has a flag that's set once a link has it.
-  // Keeping the flags in the Map would make a million unmatched mirrors a third slower.
-  spec named = with_names(names_in(mirrors), under_test)
-  var meanings = List<Meaning>(), is_matched = List.filled(relations.size, false)
+  tested
+}
+
+// Returns each link's meaning, and a flag for each relation that was met before, which is set if a
+// link has it. Keeping the flags in the Map would make a million unmatched mirrors a third slower.
+fn Relations.read_links(edit self, links: [Link]) -> (List<Meaning>, List<Bool>) {
+  spec named = (old @names).keys()
+  claim @only_add_names_to(old self)
+  claim result.0.size == links.size and result.1.size == named.size
+  claim every at, link in links { means(link.relation, result.0[at], @names, @readings) }
+  claim every r, name in named { result.1[r] == has_relation(links, name) }
+
+  var meanings = List<Meaning>(), is_matched = List.filled(@names.size, false)
   for at, link in links {
-    invariant every mirror in mirrors { is_joined(mirror, relations, readings) }
-    invariant are_readings_of(tested, under_test, relations, readings)
+    invariant @only_add_names_to(old self)
     invariant meanings.size == at
-    invariant every i in 0..at { means(links[i].relation, meanings[i], relations, readings) }
-    invariant relations.size >= named.size and relations.keys()[..named.size] == named
+    invariant every i in 0..at { means(links[i].relation, meanings[i], @names, @readings) }
     invariant every r, name in named { is_matched.get(r) == has_relation(links[..at], name) }
 
-    spec old_names = relations.keys()
-    relation = relations.position_or_insert(link.relation, ())
+    relation = @names.position_or_insert(link.relation, ())
     if relation < is_matched.size { is_matched[relation] = true }
-    proof more_names_stay_justified(readings, old_names, relations.keys(), mirrors)
-    forward = readings.find(2 * relation)
-    backward = readings.find(2 * relation + 1)
+    forward = @readings.find(2 * relation)
+    backward = @readings.find(2 * relation + 1)
     meanings.push(Meaning { forward, backward })
   }
 
-  prove every i, a in links {
-    every j, b in links {
-      match_chains(a.relation, b.relation, meanings[i], meanings[j], mirrors)
-    }
-  } by {
-    meanings_match_chains(
-      a.relation,
-      b.relation,
-      meanings[i],
-      meanings[j],
-      mirrors,
-      relations,
-      readings,
-    )
-  }
+  (meanings, is_matched)
+}
 
-  prove every at, link in links {
-    match_tests(link.relation, meanings[at], tested, mirrors, under_test)
-  } by {
-    meaning_matches_tests(
-      link.relation,
-      meanings[at],
-      tested,
-      mirrors,
-      under_test,
-      relations,
-      readings,
-    )
-  }
+// Returns the names whose flags aren't set. Those that have no flag came from links.
+fn Relations.into_unmatched(take self, is_matched: [Bool]) -> List<Text> {
+  spec names = (old @names).keys()
+  claim result == unflagged(names, is_matched, names.size)
 
   var unmatched = List<Text>()
-  for at, (name, _) in take relations.into_list() {
-    invariant unmatched
-      == named[..min(at, named.size)].filter(done => not has_relation(links, done))
+  for at, (name, _) in take @names.into_list() {
+    invariant unmatched == unflagged(names, is_matched, at)
 
     if is_matched.get(at) == false { unmatched.push(name) }
   }
 
-  Meanings { of_links: meanings, under_test: tested, unmatched }
+  unmatched
 }

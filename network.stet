@@ -1,9 +1,9 @@
 // Turns a caller's links into numbers, and finds who owns them and which are copies of each other.
 // A copy is a duplicate or a mirror.
 import random
-import ./link { Link, Mirror, max_mirrors }
-import ./meanings { Meaning, Meanings, meanings_of }
-import ./terms { are_copies, go_together, is_tested, members_in, unmatched_in }
+import ./link { Link, Mirror }
+import ./meanings { Meaning, Meanings }
+import ./terms { are_copies, go_together, is_tested, members_in }
 
 // A link whose ends are positions in `Network.members`. `original` is the position of the first
 // link that it's a copy of, or its own position. Splits decide about originals, and the rest of
@@ -19,8 +19,7 @@ pub fn Owners.is_empty(self) -> Bool { not @from and not @to }
 pub type Network {
   pub readonly members: List<Text>,
   pub readonly edges: List<Edge>,
-  pub readonly owners: List<Owners>,             // Those of each edge.
-  pub readonly unmatched_relations: List<Text>,  // Those in a mirror or under test, and in no link.
+  pub readonly owners: List<Owners>,  // Those of each edge.
 }
   claim @owners.size == @edges.size
   claim @members.size <= 1 << 32  // So their numbers fit in a UnionFind.
@@ -86,15 +85,19 @@ fn fact_of(from: Size, to: Size, meaning: Meaning) -> Fact {
   Fact { low: from, high: to, reading: min(meaning.forward, meaning.backward) }
 }
 
-pub fn Network.new(links: [Link], mirrors: [Mirror], under_test: [Text] = []) -> Network {
-  require mirrors.size <= max_mirrors
-  claim result.is_numbering_of(links) and result.is_grouping_of(links, mirrors, false)
-  claim result.members == members_in(links)
-  claim result.flags_owners_in(links, mirrors, under_test)
-  claim result.unmatched_relations == unmatched_in(links, mirrors, under_test)
+pub fn Network.new(links: [Link], take meanings: Meanings) -> Network {
+  proved require meanings.of_links.size == links.size
+  claim result.is_numbering_of(links) and result.members == members_in(links)
+  claim every mirrors: List<Mirror> {
+    every under_test: List<Text> {
+      if (old meanings).are_those_of(links, mirrors, under_test) {
+        result.is_grouping_of(links, mirrors, false)
+          and result.flags_owners_in(links, mirrors, under_test)
+      }
+    }
+  }
 
-  Meanings { of_links: meanings, under_test: tested, unmatched } =
-    meanings_of(links, mirrors, under_test)
+  Meanings { of_links, tested_readings } = take meanings
   var members = Map<Text, ()>(), originals = Map<Fact, Size>(), edges = List<Edge>()
   for at, link in links {
     invariant edges.size == at
@@ -104,30 +107,30 @@ pub fn Network.new(links: [Link], mirrors: [Mirror], under_test: [Text] = []) ->
     }
 
     invariant every i, edge in edges {
-      originals.get(fact_of(edge.from, edge.to, meanings[i])) == edge.original
+      originals.get(fact_of(edge.from, edge.to, of_links[i])) == edge.original
     }
 
     invariant every fact, i in originals {
-      i < at and fact == fact_of(edges[i].from, edges[i].to, meanings[i])
+      i < at and fact == fact_of(edges[i].from, edges[i].to, of_links[i])
     }
 
     from = members.position_or_insert(link.from, ())
     to = members.position_or_insert(link.to, ())
-    original = originals.get_or_insert(fact_of(from, to, meanings[at]), at)
+    original = originals.get_or_insert(fact_of(from, to, of_links[at]), at)
     edges.push(Edge { from, to, original })
   }
 
-  owners = meanings.map(meaning => {
-    Owners { from: tested.has(meaning.forward), to: tested.has(meaning.backward) }
+  owners = of_links.map(meaning => {
+    Owners { from: tested_readings.has(meaning.forward), to: tested_readings.has(meaning.backward) }
   })
 
-  Network { members: members.keys(), edges, owners, unmatched_relations: unmatched }
+  Network { members: members.keys(), edges, owners }
 }
 
 // Makes the first link between each two members the original of all the links between them,
 // whichever way they point.
 pub fn Network.merge_pairs(edit self) {
-  claim identical(@members, old @members) and @unmatched_relations == old @unmatched_relations
+  claim identical(@members, old @members)
   claim @edges.size == (old @edges).size
   claim every at, edge in @edges {
     edge.from == (old @edges)[at].from and edge.to == (old @edges)[at].to

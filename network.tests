@@ -1,11 +1,17 @@
+import ./meanings { read_relations }
 import ./model
 
+fn network_of(links: [Link], mirrors: [Mirror], under_test: [Text] = []) -> Network {
+  (meanings, _) = read_relations(links, mirrors, under_test)
+  Network(links, meanings)
+}
+
 fn originals_of(links: [Link], mirrors: [Mirror]) -> List<Int> {
-  Network(links, mirrors).edges.map(edge => Int(edge.original))
+  network_of(links, mirrors).edges.map(edge => Int(edge.original))
 }
 
 test "members are numbered as they first appear" {
-  network = Network([Link("bo", "follows", "ann"), Link("cy", "follows", "bo")], [])
+  network = network_of([Link("bo", "follows", "ann"), Link("cy", "follows", "bo")], [])
   expect network.members == ["bo", "ann", "cy"]
   expect network.edges
     == [Edge { from: 0, to: 1, original: 0 }, Edge { from: 2, to: 0, original: 1 }]
@@ -23,7 +29,7 @@ test "a duplicate has the same ends, relation and direction" {
   expect originals_of(links, []) == [0, 1, 2, 3, 0]
 }
 
-expect Network([], []).members.is_empty()
+expect network_of([], []).members.is_empty()
 
 test "a mirror runs the other way" {
   links = [
@@ -70,7 +76,7 @@ test "once pairs are merged, an original is the first link between the same two 
   declared: List<model.DrawnMirror>,
 ) {
   links = model.links_from(drawn)
-  var network = Network(links, model.mirrors_from(declared))
+  var network = network_of(links, model.mirrors_from(declared))
   network.merge_pairs()
   for at, edge in network.edges {
     expect links.find_where(link => model.pair_of(link) == model.pair_of(links[at]))
@@ -92,7 +98,7 @@ test "a link is owned by the end that a relation under test is read from" {
     Mirror("ordered", "bought by"),
     Mirror.symmetric("friend of"),
   ]
-  expect Network(links, mirrors, ["bought", "friend of"]).owners == [
+  expect network_of(links, mirrors, ["bought", "friend of"]).owners == [
     Owners { from: false, to: true },
     Owners { from: true, to: false },
     Owners { from: true, to: true },
@@ -108,15 +114,10 @@ test "a link's owners are those of any way to write it" (
   links = model.links_from(drawn)
   mirrors = model.mirrors_from(declared.first_items(each(1, 3)))
   under_test = model.relations_from(verbs.first_items(2))
-  for at, owners in Network(links, mirrors, under_test).owners {
+  for at, owners in network_of(links, mirrors, under_test).owners {
     var names = Set<Text>()
     if owners.from { names.add(links[at].from) }
     if owners.to { names.add(links[at].to) }
     expect names == model.owners(links[at], mirrors, under_test)
   }
-}
-
-test "unmatched relations under test follow those of the mirrors, and no name comes twice" {
-  network = Network([Link("ann", "a", "bo")], [Mirror("c", "a")], ["d", "a", "c", "b", "d"])
-  expect network.unmatched_relations == ["c", "d", "b"]
 }

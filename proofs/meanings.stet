@@ -233,3 +233,94 @@ proof fn meaning_matches_tests(
     chained_share_sets(relation, name, true, mirrors, relations, readings)
   }
 }
+
+// Whether the mirrors are joined, and nothing else is.
+spec fn Relations.follow(self, mirrors: [Mirror]) -> Bool {
+  is_justified(@readings, @names.keys(), mirrors)
+    and every mirror in mirrors { is_joined(mirror, @names, @readings) }
+}
+
+// Whether the earlier names have kept their numbers, and the readings their sets.
+spec fn Relations.only_add_names_to(self, earlier: Relations) -> Bool {
+  earlier.names.keys().is_prefix_of(@names.keys()) and every x: Int {
+    @readings.smallest_in_set(x) == earlier.readings.smallest_in_set(x)
+  }
+}
+
+proof fn readings_give_the_meanings(
+  meanings: Meanings,
+  links: [Link],
+  mirrors: [Mirror],
+  under_test: [Text],
+  joined: Relations,
+  relations: Relations,
+) {
+  spec names = relations.names
+  spec readings = relations.readings
+
+  require joined.follow(mirrors), relations.only_add_names_to(joined)
+  require are_readings_of(meanings.tested_readings, under_test, names, readings)
+  require meanings.of_links.size == links.size
+  require every at, link in links { means(link.relation, meanings.of_links[at], names, readings) }
+
+  claim meanings.are_those_of(links, mirrors, under_test)
+
+  Meanings { of_links, tested_readings } = meanings
+  more_names_stay_justified(readings, joined.names.keys(), names.keys(), mirrors)
+  prove relations.follow(mirrors)
+  prove every i, a in links {
+    every j, b in links {
+      match_chains(a.relation, b.relation, of_links[i], of_links[j], mirrors)
+    }
+  } by {
+    meanings_match_chains(
+      a.relation,
+      b.relation,
+      of_links[i],
+      of_links[j],
+      mirrors,
+      names,
+      readings,
+    )
+  }
+
+  prove every at, link in links {
+    match_tests(link.relation, of_links[at], tested_readings, mirrors, under_test)
+  } by {
+    meaning_matches_tests(
+      link.relation,
+      of_links[at],
+      tested_readings,
+      mirrors,
+      under_test,
+      names,
+      readings,
+    )
+  }
+}
+
+// Those of the first `size` names that have a flag that isn't set.
+spec fn unflagged(names: [Text], flags: [Bool], size: Int) -> [Text] {
+  if size <= 0 { return [] }
+  earlier = unflagged(names, flags, size - 1)
+  name = names.get(size - 1) else return earlier
+  if flags.get(size - 1) == false { earlier + [name] } else { earlier }
+}
+
+proof fn unflagged_are_unmatched(
+  links: [Link],
+  named: [Text],
+  names: [Text],
+  is_matched: [Bool],
+  size: Int,
+) {
+  require named.is_prefix_of(names), is_matched.size == named.size, size >= 0
+  require every r, name in named { is_matched[r] == has_relation(links, name) }
+  claim unflagged(names, is_matched, size)
+    == named[..min(size, named.size)].filter(name => not has_relation(links, name))
+  decreases size
+
+  if size > 0 {
+    unflagged_are_unmatched(links, named, names, is_matched, size - 1)
+  }
+}
