@@ -1,31 +1,6 @@
 // Hides single links or whole pairs, and keeps the rest of the network connected.
 part of holdout
 
-// How many links each member has to keep in training. A link counts once, however many duplicates
-// and mirrors it has. A member who has no more than their minimum keeps every link.
-pub data Minimum {
-  links: Size = 1,
-  by_member: Map<Text, Size> = Map(),  // These take the place of `links` for the members named.
-}
-
-pub fn Minimum.for_member(self, member: Str) -> Size {
-  claim result == if @by_member.has(member) { @by_member[member] } else { @links }
-
-  @by_member.get(member) else @links
-}
-
-// The names that have their own minimum and are in none of the links, in the order given.
-pub spec fn Minimum.unmatched_in(self, links: [Link]) -> [Text] {
-  @by_member.keys().filter(name => not appears_in(links, name))
-}
-
-fn Minimum.unmatched_among(self, members: [Text]) -> List<Text> {
-  claim result == @by_member.keys().filter(name => not members.has(name))
-
-  matched = Set.of(members.filter(member => @by_member.has(member)))
-  @by_member.keys().filter(name => not matched.has(name))
-}
-
 // Both parts have their links in the order that they were given in.
 pub data LinkSplit {
   train: List<Link>,
@@ -183,51 +158,6 @@ pub fn hide_links(
     is_protected,
   )
   split
-}
-
-// Returns the links whose originals aren't hidden, and those whose originals are.
-fn share_out(links: [Link], network: Network, is_hidden: [Bool]) -> (List<Link>, List<Link>) {
-  proved require network.is_numbering_of(links) and is_hidden.size == links.size
-  claim is_permutation(result.0 + result.1, links)
-  claim result.0 == part_of(links, network.edges, is_hidden, false, links.size)
-  claim result.1 == part_of(links, network.edges, is_hidden, true, links.size)
-  claim result.1.size == hidden_count(network.edges, is_hidden)
-
-  var train = List<Link>(), test = List<Link>()
-  for at, link in links {
-    if is_hidden[network.edges[at].original] { test.push(link) } else { train.push(link) }
-  }
-
-  (train, test)
-}
-
-// Returns the hidden links whose two members also have a link between them that isn't hidden.
-fn exposed_links(links: [Link], network: Network, is_hidden: [Bool]) -> List<Link> {
-  proved require network.is_numbering_of(links) and is_hidden.size == links.size
-
-  spec train = part_of(links, network.edges, is_hidden, false, links.size)
-  claim result == exposed_in(part_of(links, network.edges, is_hidden, true, links.size), train)
-
-  var trained_pairs = Set<(Size, Size)>()
-  for at, edge in network.edges {
-    invariant every pair: (Size, Size) {
-      trained_pairs.has(pair) == any i in 0..at {
-        not is_gone(network.edges[i], is_hidden) and pair_of(network.edges[i]) == pair
-      }
-    }
-
-    if not is_hidden[edge.original] { trained_pairs.add(pair_of(edge)) }
-  }
-
-  var exposed = List<Link>()
-  for at, edge in network.edges {
-    invariant exposed == exposed_in(part_of(links, network.edges, is_hidden, true, at), train)
-
-    prove trained_pairs.has(pair_of(edge)) == train.any(seen => are_in_one_pair(links[at], seen))
-    if is_hidden[edge.original] and trained_pairs.has(pair_of(edge)) { exposed.push(links[at]) }
-  }
-
-  exposed
 }
 
 // Goes through the originals in `order`, and hides each one that's eligible and fits in the target

@@ -15,7 +15,8 @@ pub module
 must not panic
 must terminate
 
-part hiding_links, hiding_members, hiding_per_owner, proofs/hiding_links, proofs/hiding_per_owner
+part hiding_links, hiding_members, hiding_per_owner, minimum, outcome
+part proofs/hiding_links, proofs/hiding_per_owner, proofs/minimum, proofs/outcome
 
 import random
 import ./forest { has_no_cycle, is_only_exit, random_forest, spans }
