@@ -125,7 +125,6 @@ pub fn hide_links(
 
   // A minimum counts each link of a pair that isn't a copy, so those are flagged before the merge.
   is_counted = network.original_flags()
-  prove flags_distinct(is_counted, links, mirrors, _ => true)
   if whole_pairs { network.merge_pairs() }
   is_protected = random_forest(network, [], edit rng)
 
@@ -135,28 +134,22 @@ pub fn hide_links(
   minimums = network.members.map(member => minimum.for_member(member))
   is_hidden = choose_hidden(network, order, is_protected, is_counted, minimums, target)
 
-  (train, test) = share_out(links, network, is_hidden)
-  proof parts_are_in_order(links, mirrors, whole_pairs, network, is_hidden, test, links.size)
-  proof training_has_degrees(links, mirrors, whole_pairs, network, is_counted, is_hidden)
-  proof connected_members_appear(links, train)
+  Outcome { train, test, exposed, unmatched_members } =
+    outcome_of(links, network, is_hidden, minimum, whole_pairs)
   shortfall = target - test.size
   prove shortfall >= 0  // So the claim about the shortfall doesn't rest on a guard.
-  exposed = if whole_pairs { List<Link>() } else { exposed_links(links, network, is_hidden) }
-  unmatched_members = minimum.unmatched_among(network.members)
-  proof unmatched_members_are_exact(links, network, minimum, unmatched_members)
   split = LinkSplit { train, test, shortfall, unmatched_relations, exposed, unmatched_members }
-  proof spare_links_are_protected(
-    split, links, mirrors, minimum, whole_pairs, network, is_counted, is_hidden, is_protected,
-    minimums, target,
-  )
-  proof protected_links_are_a_forest(
-    spare_in(split, mirrors, minimum, whole_pairs),
-    links,
-    mirrors,
-    whole_pairs,
-    network,
-    is_protected,
-  )
+
+  proof {
+    parts_are_in_order(links, mirrors, whole_pairs, network, is_hidden, split.test, links.size)
+    connected_members_appear(links, split.train)
+    training_has_degrees(links, mirrors, whole_pairs, network, is_counted, is_hidden)
+    spare_links_are_a_forest(
+      split, links, mirrors, minimum, whole_pairs, network, is_counted, is_hidden, is_protected,
+      minimums, target,
+    )
+  }
+
   split
 }
 

@@ -169,38 +169,29 @@ pub fn hide_links_per_owner(
   minimums = network.members.map(member => minimum.for_member(member))
   (is_hidden, rooms) = choose_per_owner(network, order, is_protected, is_counted, minimums, quota)
 
-  (train, test) = share_out(links, network, is_hidden)
-  proof parts_are_in_order(links, mirrors, false, network, is_hidden, test, links.size)
-  proof originals_have_the_owners(links, mirrors, under_test, network)
-  proof training_keeps_minimums(
-    links, mirrors, under_test, network, is_counted, is_hidden, minimum, minimums,
-  )
-  proof owners_keep_their_own(links, mirrors, under_test, network, is_hidden, minimum, minimums)
-  proof training_stays_connected(
-    links, mirrors, under_test, network, is_hidden, is_protected, sides,
-  )
-  proof connected_members_appear(links, train)
+  Outcome { train, test, exposed, unmatched_members } =
+    outcome_of(links, network, is_hidden, minimum, whole_pairs: false)
   shortfalls = shortfalls_of(network.members, rooms)
-  proof shortfalls_are_exact(
-    links, mirrors, under_test, network, is_hidden, rooms, quota, shortfalls,
-  )
-  exposed = exposed_links(links, network, is_hidden)
-  unmatched_members = minimum.unmatched_among(network.members)
-  proof unmatched_members_are_exact(links, network, minimum, unmatched_members)
   split = OwnerSplit { train, test, shortfalls, unmatched_relations, exposed, unmatched_members }
-  proof spare_links_under_test_are_protected(
-    split, links, mirrors, under_test, minimum, network, is_counted, is_hidden, is_protected,
-    minimums, rooms, quota,
-  )
-  proof protected_links_bridge_sides(
-    split.spare_links(mirrors, under_test, minimum),
-    links,
-    mirrors,
-    under_test,
-    network,
-    is_protected,
-    sides,
-  )
+
+  proof {
+    parts_are_in_order(links, mirrors, false, network, is_hidden, split.test, links.size)
+    originals_have_the_owners(links, mirrors, under_test, network)
+    training_stays_connected(links, network, is_hidden, is_protected, sides)
+    connected_members_appear(links, split.train)
+    training_keeps_minimums(
+      links, mirrors, under_test, network, is_counted, is_hidden, minimum, minimums,
+    )
+    owners_keep_their_own(links, mirrors, under_test, network, is_hidden, minimum, minimums)
+    shortfalls_are_exact(
+      links, mirrors, under_test, network, is_hidden, rooms, quota, split.shortfalls,
+    )
+    spare_links_bridge_sides(
+      split, links, mirrors, under_test, minimum, network, is_counted, is_hidden, is_protected,
+      sides, minimums, rooms, quota,
+    )
+  }
+
   split
 }
 

@@ -136,9 +136,7 @@ pub fn Network.merge_pairs(edit self) {
     edge.from == (old @edges)[at].from and edge.to == (old @edges)[at].to
   }
 
-  claim every a in @edges {
-    every b in @edges { (a.original == b.original) == (pair_of(a) == pair_of(b)) }
-  }
+  claim @groups_pairs()
 
   var firsts = Map<(Size, Size), Size>()
   for at, edit edge in @edges {
@@ -149,6 +147,13 @@ pub fn Network.merge_pairs(edit self) {
     invariant every pair, i in firsts { i < at and pair == pair_of(@edges[i]) }
 
     edge.original = firsts.get_or_insert(pair_of(edge), at)
+  }
+}
+
+// Whether two edges have the same original exactly when they join the same two members.
+pub spec fn Network.groups_pairs(self) -> Bool {
+  every a in @edges {
+    every b in @edges { (a.original == b.original) == (pair_of(a) == pair_of(b)) }
   }
 }
 

@@ -166,7 +166,8 @@ proof fn a_spare_link_is_affordable(
   }
 }
 
-proof fn spare_links_are_protected(
+// A spare link can only have stayed because it's protected, and the protected links are a forest.
+proof fn spare_links_are_a_forest(
   split: LinkSplit,
   links: [Link],
   mirrors: [Mirror],
@@ -194,23 +195,20 @@ proof fn spare_links_are_protected(
     }
   }
 
-  claim are_protected(
-    spare_in(split, mirrors, minimum, whole_pairs),
-    links,
-    network.edges,
-    is_protected,
-  )
+  require has_no_cycle(is_protected, [], network)
+
+  spec spare = spare_in(split, mirrors, minimum, whole_pairs)
+  claim if whole_pairs { is_forest_of_pairs(spare) } else { is_forest(spare, mirrors) }
 
   prove every at, edge in network.edges {
-    if not is_gone(edge, is_hidden)
-        and spare_in(split, mirrors, minimum, whole_pairs).has(links[at]) {
-      is_protected[edge.original]
-    }
+    if not is_gone(edge, is_hidden) and spare.has(links[at]) { is_protected[edge.original] }
   } by {
     a_spare_link_is_affordable(
       split, links, mirrors, minimum, whole_pairs, network, is_counted, is_hidden, at,
     )
   }
+
+  protected_links_are_a_forest(spare, links, mirrors, whole_pairs, network, is_protected)
 }
 
 proof fn protected_links_are_a_forest(

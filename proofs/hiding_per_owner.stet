@@ -44,14 +44,12 @@ proof fn original_has_the_owners(
 
 proof fn training_stays_connected(
   links: [Link],
-  mirrors: [Mirror],
-  under_test: [Text],
   network: Network,
   is_hidden: [Bool],
   is_protected: [Bool],
   sides: [Edge],
 ) {
-  require describes(network, links, mirrors, under_test)
+  require network.is_numbering_of(links)
   require every group: SpecSet<Text> { spans(is_protected, sides, network, group) }
   require every side in sides { network.edges.has(side) and not is_gone(side, is_hidden) }
   require every at, edge in network.edges {
@@ -383,7 +381,8 @@ spec fn is_at_a_limit(
     or (is_owner and room_of(member, network, is_hidden, quota) <= 0)
 }
 
-proof fn spare_links_under_test_are_protected(
+// A spare link can only have stayed because it's protected, and no protected link is on a cycle.
+proof fn spare_links_bridge_sides(
   split: OwnerSplit,
   links: [Link],
   mirrors: [Mirror],
@@ -393,6 +392,7 @@ proof fn spare_links_under_test_are_protected(
   is_counted: [Bool],
   is_hidden: [Bool],
   is_protected: [Bool],
+  sides: [Edge],
   minimums: [Size],
   rooms: [Size],
   quota: Size,
@@ -413,8 +413,14 @@ proof fn spare_links_under_test_are_protected(
     }
   }
 
+  require has_no_cycle(is_protected, sides, network)
+  require every at, edge in network.edges {
+    if network.owners[at].is_empty() { sides.has(edge) }
+  }
+
+  spec side_links = links.filter(link => not has_owner(link, mirrors, under_test))
   spec spare = split.spare_links(mirrors, under_test, minimum)
-  claim are_protected(spare, links, network.edges, is_protected)
+  claim is_forest_beside(spare, side_links, mirrors)
 
   training_has_degrees_under_test(links, mirrors, under_test, network, is_counted, is_hidden)
   prove every member, name in network.members {
@@ -443,6 +449,8 @@ proof fn spare_links_under_test_are_protected(
 
     prove not has_to_stay(edge.original, network, is_counted, is_hidden, minimums, quota)
   }
+
+  protected_links_bridge_sides(spare, links, mirrors, under_test, network, is_protected, sides)
 }
 
 proof fn protected_links_bridge_sides(
