@@ -69,10 +69,12 @@ pub fn read_relations(
   var relations = join_mirrors(mirrors)
   spec joined = relations
   tested_readings = relations.read_forward(under_test)
+  spec declared = relations
   (of_links, is_matched) = relations.read_links(links)
   meanings = Meanings { of_links, tested_readings }
 
   proof {
+    more_names_keep_readings(meanings.tested_readings, under_test, declared, relations)
     readings_give_the_meanings(meanings, links, mirrors, under_test, joined, relations)
     named = with_names(names_in(mirrors), under_test)
     unflagged_are_unmatched(links, named, relations.names.keys(), is_matched, relations.names.size)

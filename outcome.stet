@@ -33,6 +33,7 @@ fn outcome_of(
   (train, test) = share_out(links, network, is_hidden)
   exposed = if whole_pairs { List<Link>() } else { exposed_links(links, network, is_hidden) }
   unmatched_members = minimum.unmatched_among(network.members)
+  proof if whole_pairs { whole_pairs_expose_nothing(links, network, is_hidden) }
   proof unmatched_members_are_exact(links, network, minimum, unmatched_members)
   Outcome { train, test, exposed, unmatched_members }
 }

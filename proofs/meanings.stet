@@ -247,6 +247,19 @@ spec fn Relations.only_add_names_to(self, earlier: Relations) -> Bool {
   }
 }
 
+proof fn more_names_keep_readings(
+  tested: Set<Size>,
+  under_test: [Text],
+  earlier: Relations,
+  later: Relations,
+) {
+  require later.only_add_names_to(earlier)
+  require are_readings_of(tested, under_test, earlier.names, earlier.readings)
+  claim are_readings_of(tested, under_test, later.names, later.readings)
+
+  prove every name in under_test { later.names.position(name) == earlier.names.position(name) }
+}
+
 proof fn readings_give_the_meanings(
   meanings: Meanings,
   links: [Link],

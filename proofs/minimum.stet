@@ -153,6 +153,10 @@ proof fn prefix_has_kept_degree(
       if counts(link) { earlier.has(link) }
     }
 
+    prove every i in 0..at {
+      if are_copies(links[at], links[i], mirrors) { earlier.has(links[i]) }
+    }
+
     prove (not is_counted[at]) == any other in earlier { are_copies(links[at], other, mirrors) }
   } else {
     prove kept == earlier

@@ -58,6 +58,18 @@ proof fn parts_are_in_order(
   }
 }
 
+proof fn whole_pairs_expose_nothing(links: [Link], network: Network, is_hidden: [Bool]) {
+  require network.is_numbering_of(links), network.groups_pairs()
+
+  spec train = part_of(links, network.edges, is_hidden, false, links.size)
+  spec test = part_of(links, network.edges, is_hidden, true, links.size)
+  claim exposed_in(test, train).size == 0
+
+  prove every hidden in test {
+    every seen in train { not are_in_one_pair(hidden, seen) }
+  }
+}
+
 // Whether each link in `part` has a protected original.
 spec fn are_protected(part: [Link], links: [Link], edges: [Edge], is_protected: [Bool]) -> Bool {
   every link in part {
