@@ -225,29 +225,33 @@ fn choose_per_owner(
   }
 
   var is_hidden = List.filled(network.edges.size, false)
-  var tallies = first_tallies(network, is_counted, minimums, quota)
+  var tallies = Tallies(network, is_counted, quota)
 
   for step, at in order {
     invariant every later in order[step..] { not is_hidden[later] }
-    invariant every member, tally in tallies {
-      tally.minimum == minimums[member]
-        and tally.degree
-          == kept_degree(network.edges, is_counted, is_hidden, member, is_hidden.size)
-        and tally.owned == owned_in_part(network, is_hidden, false, member, is_hidden.size)
-        and tally.room == room_of(member, network, is_hidden, quota)
+    invariant every member, degree in tallies.degrees {
+      degree == kept_degree(network.edges, is_counted, is_hidden, member, is_hidden.size)
     }
 
-    // A tally's counts only fall, so a link that was passed over stays so.
+    invariant every member, number in tallies.owned {
+      number == owned_in_part(network, is_hidden, false, member, is_hidden.size)
+    }
+
+    // An owner's room and their hidden links add up to the quota, so it's never passed.
+    invariant are_rooms(tallies.rooms, network, is_hidden, quota)
+
+    // All these counts only fall, so a link that was passed over stays so.
     invariant every done in order[..step] {
       is_hidden[done]
         or is_protected[done]
         or has_to_stay(done, network, is_counted, is_hidden, minimums, quota)
     }
 
-    Edge { from, to, .. } = network.edges[at]
     owners = network.owners[at]
-    if owners.is_empty() or is_protected[at] { continue }
-    if not tallies[from].can_lose(owners.from) or not tallies[to].can_lose(owners.to) { continue }
+    if is_protected[at] or owners.is_empty() { continue }
+    Edge { from, to, .. } = network.edges[at]
+    if not tallies.can_lose(from, owners.from, minimums) { continue }
+    if not tallies.can_lose(to, owners.to, minimums) { continue }
 
     proof {
       a_group_counts_once(network, is_counted, at, is_hidden.size)
@@ -259,55 +263,50 @@ fn choose_per_owner(
     if from == to {
       // A link to oneself counts once. Side links were skipped, so it has an owner, and whichever
       // end that is, it's this member.
-      tallies[from].lose(is_owner: true)
+      tallies.lose(from, is_owner: true)
     } else {
-      tallies[from].lose(owners.from)
-      tallies[to].lose(owners.to)
+      tallies.lose(from, owners.from)
+      tallies.lose(to, owners.to)
     }
   }
 
-  (is_hidden, tallies.map(tally => tally.room))
+  (is_hidden, tallies.rooms)
 }
 
-// What one member has left, as links are hidden.
-data Tally {
-  minimum: Size,
-  degree: Int,  // Their training links that are under test, whichever end owns them.
-  owned: Int,   // Their training links that they own themselves.
-  room: Size,   // What's left of their quota. A member who owns nothing has none.
+// What each member has left, as links are hidden. A record for each member would be slower, since
+// the counts would have to be copied into them.
+type Tallies {
+  degrees: List<Int>,  // Their training links that are under test, whichever end owns them.
+  owned: List<Int>,    // Their training links that they own themselves.
+  rooms: List<Size>,   // What's left of their quota.
 }
+  claim @degrees.size == @rooms.size and @owned.size == @rooms.size
 
-fn first_tallies(
-  network: Network,
-  is_counted: [Bool],
-  minimums: [Size],
-  quota: Size,
-) -> List<Tally> {
-  proved require is_counted.size == network.edges.size and minimums.size == network.members.size
+fn Tallies.new(network: Network, is_counted: [Bool], quota: Size) -> Tallies {
+  proved require is_counted.size == network.edges.size
 
-  degrees = network.degrees(is_counted)
   owned = network.numbers_owned()
-  List.filled_by(minimums.size, member => Tally {
-    minimum: minimums[member],
-    degree: degrees[member],
-    owned: owned[member],
-    room: if owned[member] > 0 { quota } else { 0 },
-  })
+  rooms: List<Size> = owned.map(number => if number > 0 { quota } else { 0 })
+  Tallies { degrees: network.degrees(is_counted), owned, rooms }
 }
 
 // Each end of a link has to keep their minimum. One who owns the link also has to keep that many of
 // their own, and have room in their quota.
-fn Tally.can_lose(self, is_owner: Bool) -> Bool {
-  @degree > @minimum and (not is_owner or (@owned > @minimum and @room > 0))
+fn Tallies.can_lose(self, member: Size, is_owner: Bool, minimums: [Size]) -> Bool {
+  proved require member < @rooms.size and member < minimums.size
+
+  if is_owner and (@rooms[member] == 0 or @owned[member] <= minimums[member]) { return false }
+  @degrees[member] > minimums[member]
 }
 
-fn Tally.lose(edit self, is_owner: Bool) {
-  proved require @can_lose(is_owner)
+fn Tallies.lose(edit self, member: Size, is_owner: Bool) {
+  proved require member < @rooms.size and @degrees[member] > 0
+  proved require if is_owner { @owned[member] > 0 and @rooms[member] > 0 }
 
-  @degree -= 1
+  @degrees[member] -= 1
   if is_owner {
-    @owned -= 1
-    @room -= 1
+    @owned[member] -= 1
+    @rooms[member] -= 1
   }
 }
 

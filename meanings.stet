@@ -148,6 +148,7 @@ fn Relations.read_links(edit self, links: [Link]) -> (List<Meaning>, List<Bool>)
   claim every r, name in named { result.1[r] == has_relation(links, name) }
 
   var meanings = List<Meaning>(), is_matched = List.filled(@names.size, false)
+  meanings.reserve(links.size)
   for at, link in links {
     invariant @only_add_names_to(old self)
     invariant meanings.size == at

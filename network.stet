@@ -99,6 +99,7 @@ pub fn Network.new(links: [Link], take meanings: Meanings) -> Network {
 
   Meanings { of_links, tested_readings } = take meanings
   var members = Map<Text, ()>(), originals = Map<Fact, Size>(), edges = List<Edge>()
+  edges.reserve(links.size)
   for at, link in links {
     invariant edges.size == at
     invariant members.keys() == members_in(links[..at])
