@@ -331,3 +331,13 @@ target, a quota or a minimum is a `Size`, so passing a negative one panics too.
   To rely on a rule, claim it on your own function that makes the split, as the programs in
   tests/callers/ do. They cover all four splits, but not the rules about copies, owners, minimums or
   spare links, since a caller can't name the words of terms.stet.
+
+## Working on the package
+A change has to pass `stet prove --thorough` and `stet test --thorough --scripts`. NOTES.md has the
+rules that it must keep.
+- The four calls and their claims are in the three hiding_*.stet files. The two that hide links
+  share minimum.stet, meanings.stet, network.stet, forest.stet and outcome.stet.
+- terms.stet defines the words that the claims use, and proofs/ has the lemmas.
+- tests/ has the tests of the public calls, which compare them with the plain code in model.tests.
+- test/ has scripts, which time large splits and add the package to new programs. It's apart from
+  tests/ because Stet looks for scripts under just that name, and runs them only with `--scripts`.

@@ -24,10 +24,10 @@ import ./link as declared
 import ./meanings { read_relations }
 import ./network { Edge, Network, counted_in_group, is_counted_at, is_original_at, pair_of }
 import ./terms {
-  appears_in, are_copies, are_in_one_pair, go_together, outside_pair, is_forest_of_pairs,
-  connected_members_appear, copies_share_owners, crosses_alone, degree_of, exposed_in, has_owner,
-  is_cut_off, is_forest, is_forest_beside, members_are_those_who_appear, members_in, new_ends,
-  number_owned, degree_under_test, owning_is_counted, owns, touches, unmatched_in,
+  appears_in, are_copies, are_in_one_pair, connected_members_appear, copies_share_owners,
+  crosses_alone, degree_of, degree_under_test, exposed_in, go_together, has_owner, is_cut_off,
+  is_forest, is_forest_beside, is_forest_of_pairs, members_are_those_who_appear, members_in,
+  new_ends, number_owned, outside_pair, owning_is_counted, owns, touches, unmatched_in,
 }
 
 pub type Link = declared.Link

@@ -1,5 +1,5 @@
 // The words that the package's claims are stated in. The code calls none of them.
-part proofs/terms
+part proofs/checks_of_terms, proofs/terms
 
 import ./link { Link, Mirror }
 

@@ -1,50 +1,10 @@
-// Lemmas about the words in terms.stet. None of this is compiled.
+// Lemmas about the words in terms.stet, which other proofs call. None of this is compiled.
 part of terms
-
-// A slip in `are_copies` could weaken the package's claims, so this says what it has to cover.
-pub proof fn mirrors_make_copies(
-  link: Link,
-  mirrored: Link,
-  twice_mirrored: Link,
-  mirrors: [Mirror],
-) {
-  require is_declared_mirror(link, mirrored, mirrors)
-  require is_declared_mirror(mirrored, twice_mirrored, mirrors)
-  claim are_copies(link, mirrored, mirrors) and are_copies(link, twice_mirrored, mirrors)
-
-  prove are_chained_in(0, mirrored.relation, mirrored.relation, false, mirrors)
-  prove are_chained_in(0, twice_mirrored.relation, twice_mirrored.relation, false, mirrors)
-  prove are_chained_in(1, mirrored.relation, twice_mirrored.relation, true, mirrors)
-
-  chained_by(Steps { count: 1 }, link.relation, mirrored.relation, true, mirrors)
-  chained_by(Steps { count: 2 }, link.relation, twice_mirrored.relation, false, mirrors)
-}
-
-pub proof fn duplicates_are_copies(link: Link, mirrors: [Mirror]) {
-  claim are_copies(link, link, mirrors)
-}
-
-// A single friend never meets a minimum of 2, however the friendship is written down.
-pub proof fn copies_count_once(member: Str, links: [Link], mirrors: [Mirror]) {
-  require links.size > 0, touches(links[0], member)
-  require every link in links { are_copies(link, links[0], mirrors) }
-  claim degree_of(member, links, mirrors) == 1
-
-  if links.size > 1 { copies_count_once(member, links[..links.size - 1], mirrors) }
-}
 
 // Counting copies as one never takes an owner down to none.
 pub proof fn owning_is_counted(member: Str, links: [Link], mirrors: [Mirror], under_test: [Text]) {
   claim links.any(link => owns(member, link, mirrors, under_test))
     == (number_owned(member, links, mirrors, under_test) > 0)
-}
-
-// So a split that leaves a whole triangle of spare links in training breaks its claims.
-pub proof fn a_triangle_is_no_forest(a: Link, b: Link, c: Link, links: [Link], mirrors: [Mirror]) {
-  require links.has(a), links.has(b), links.has(c)
-  require a.to == b.from, b.to == c.from, c.to == a.from
-  require a.from != b.from, b.from != c.from, c.from != a.from
-  claim not is_forest(links, mirrors) and not is_forest_of_pairs(links)
 }
 
 pub proof fn members_are_those_who_appear(links: [Link]) {
@@ -61,13 +21,6 @@ pub proof fn connected_members_appear(links: [Link], train: [Link]) {
   } by {
     prove if link.from != link.to { not is_cut_off(SpecSet.of([link.from]), links) }
     prove if link.from != link.to { not is_cut_off(SpecSet.of([link.to]), links) }
-  }
-}
-
-spec fn is_declared_mirror(a: Link, b: Link, mirrors: [Mirror]) -> Bool {
-  a.from == b.to and a.to == b.from and any mirror in mirrors {
-    (mirror.relation == a.relation and mirror.inverse == b.relation)
-      or (mirror.relation == b.relation and mirror.inverse == a.relation)
   }
 }
 

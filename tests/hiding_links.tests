@@ -59,8 +59,8 @@ test "a seed repeats its split, and the next draw gives another" {
   expect first != holdout.hide_links(model.clique(8), [], 9, edit rng)
 }
 
-// These were recorded before there was an option to hide whole pairs. A model could drift along
-// with the code, and they can't.
+// Users repeat an experiment from its seed, so a new version has to give the same split. A model
+// could drift along with the code, and these recorded answers can't.
 test "a seed gives the split that it always has" {
   var links = List<Link>()
   for buyer in ["ann", "bo", "cy"] {

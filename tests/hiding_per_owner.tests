@@ -210,8 +210,9 @@ test "neither a purchase's place nor its copies change its chance" {
   for link in purchases { expect 420 <= times_hidden[link] <= 580 }
 }
 
-// These were recorded before owners had to keep links of their own. Every owner here owns all their
-// links that count, so that rule mustn't change them.
+// Users repeat an experiment from its seed, so a new version has to give the same split. A model
+// could drift along with the code, and these recorded answers can't. The network has mirrors, side
+// links, links with two owners and links to oneself.
 test "a seed gives the split that it always has" {
   var links = List<Link>()
   for buyer in ["ann", "bo", "cy", "di"] {
