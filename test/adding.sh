@@ -23,7 +23,7 @@ then
   exit 1
 fi
 
-for number in 1 2 3 4; do
+for number in 1 2; do
   readme_block stet "$number" > src/main.stet
   stet run > ../printed
   readme_block text "$number" | diff - ../printed

@@ -239,6 +239,25 @@ test "a seed gives the split that it always has" {
   }
 }
 
+test "a seed gives its recorded test part, and then its recorded validation part" {
+  links = ["tea", "jam", "ham", "pie"].flat_map(item => {
+    between(item, "tagged", "food") + between("ann bo cy", "bought", item)
+  }) + between("di", "bought", "tea jam")
+
+  var rng = random.new(7)
+  final = holdout.hide_links_per_owner(links, [], ["bought"], 1, edit rng)
+  expect final.test.map(link => "{link.from} {link.to}")
+    == ["bo jam", "cy ham", "ann pie", "di tea"]
+  expect short(final) == []
+
+  tuning = holdout.hide_links_per_owner(final.train, [], ["bought"], 1, edit rng)
+  expect tuning.test.map(link => "{link.from} {link.to}") == ["cy tea", "ann jam", "bo ham"]
+  expect short(tuning) == ["di by 1"] and tuning.train.size == 11
+  for split in [final, tuning] {
+    expect split.exposed.is_empty() and split.unmatched_relations.is_empty()
+  }
+}
+
 // A network and the rest of a call's arguments.
 data Drawn {
   links: List<model.DrawnLink>,

@@ -25,6 +25,12 @@ test "a purchase is hidden along with its view" (seed: Int) {
   expect split.shortfall == 0
 }
 
+test "a seed gives its recorded pair" {
+  split = pair_split(shop(), [], 3, 7)
+  expect split.test == [Link("bo", "viewed", "tea"), Link("bo", "bought", "tea")]
+  expect split.shortfall == 1
+}
+
 test "a link is hidden along with its reverse, though no mirror is declared" (seed: Int) {
   split = pair_split(triangle("follows", "follows"), [], 2, seed)
   [one, other] = split.test else panic("one pair can be spared")
