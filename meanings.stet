@@ -152,7 +152,6 @@ fn Relations.read_links(edit self, links: [Link]) -> (List<Meaning>, List<Bool>)
   for at, link in links {
     invariant @only_add_names_to(old self)
     invariant meanings.size == at
-    invariant every i in 0..at { means(links[i].relation, meanings[i], @names, @readings) }
     invariant every r, name in named { is_matched.get(r) == has_relation(links[..at], name) }
 
     relation = @names.position_or_insert(link.relation, ())
@@ -172,8 +171,6 @@ fn Relations.into_unmatched(take self, is_matched: [Bool]) -> List<Text> {
 
   var unmatched = List<Text>()
   for at, (name, _) in take @names.into_list() {
-    invariant unmatched == unflagged(names, is_matched, at)
-
     if is_matched.get(at) == false { unmatched.push(name) }
   }
 

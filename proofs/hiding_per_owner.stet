@@ -213,19 +213,14 @@ proof fn prefix_has_number_owned(
   name = network.members[member]
   earlier = part_of(links, network.edges, is_hidden, is_test, at)
     .filter(link => owns(name, link, mirrors, under_test))
-  now = part_of(links, network.edges, is_hidden, is_test, size)
-    .filter(link => owns(name, link, mirrors, under_test))
   prefix_has_number_owned(links, mirrors, under_test, network, is_hidden, is_test, member, at)
   if is_gone(edge, is_hidden) == is_test and owns(name, links[at], mirrors, under_test) {
-    prove now == earlier + [links[at]]
     original_has_the_owners(links, mirrors, under_test, network, at)
     prove if edge.original != at {
       earlier.has(links[edge.original]) and are_copies(links[at], links[edge.original], mirrors)
     }
 
     prove (edge.original != at) == any other in earlier { are_copies(links[at], other, mirrors) }
-  } else {
-    prove now == earlier
   }
 }
 

@@ -256,8 +256,6 @@ proof fn more_names_keep_readings(
   require later.only_add_names_to(earlier)
   require are_readings_of(tested, under_test, earlier.names, earlier.readings)
   claim are_readings_of(tested, under_test, later.names, later.readings)
-
-  prove every name in under_test { later.names.position(name) == earlier.names.position(name) }
 }
 
 proof fn readings_give_the_meanings(
