@@ -20,7 +20,8 @@ README.md defines the words that these rules use, such as copy, pair, owner and 
     test link's members in training, and still be proved and released.
 
 ## Other rules
-- A relation under test that no link has is reported even if its mirrors give links an owner.
+- An unmatched relation still joins a chain of mirrors. One that's under test is reported even if
+  its mirrors give links an owner.
 - A member who starts below their minimum keeps every link.
 - A link from a member to themselves is never in the forest. It counts once toward their minimum and
   once toward their quota, and has both ends new if they're hidden. A member with no other kind of

@@ -2,8 +2,8 @@
 To score a recommender, you hide some of a network's links and see whether it predicts them. This
 package splits the links into a part to train on and a part to test against. A careless split
 strands members, or leaves the reverse of a hidden link in plain view. This one hides each link
-along with its reverse, and protects a random *forest*, which is just enough links to keep members
-connected.
+along with the reverses that you declare, and protects a random *forest*, which is just enough links
+to keep members connected.
 
 ## Hide some links
 Add the package to your program with `stet add PATH/TO/THIS/FOLDER graphs/holdout`. Then put this in
@@ -175,7 +175,8 @@ These hold for every input, given the claims of Stet's own libraries.
 - When links are hidden, up to a target or per owner:
   - No test link has a copy in training. With `whole_pairs`, none is exposed.
   - Members who were connected are still connected in training, if you ignore which way links point.
-    So anyone who had a link to someone else still appears there, whatever their minimum.
+    So anyone who had a link to someone else still appears there, whatever their minimum. A path
+    that follows the links' direction may be lost.
   - A member who loses a link keeps their minimum. That counts links and not neighbors, and they
     needn't have the relation that was lost.
   - A split per owner hides no side link, and counts none toward a minimum. An owner who loses a

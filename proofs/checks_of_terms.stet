@@ -1,6 +1,6 @@
 // Lemmas that guard the definitions in terms.stet. Nothing calls them, and they have to stay. A
 // slip in a definition could weaken the package's claims and leave them all proved, so each lemma
-// says something that a definition has to imply. They're `pub` so that they don't count as unused.
+// says something that a definition has to imply.
 part of terms
 
 // Guards `are_copies`: a split that leaves a test link's duplicate in training breaks its claims.
